@@ -1,0 +1,106 @@
+// What makes a list of birds a bridge, and a random walk that proposes one.
+import random { Rng }
+
+import ./flock { Bird, gap, reach, river_length, river_width }
+import ./geometry { Point, angle_between, direction_of }
+
+// How many degrees the bridge turns, left or right, at each of its birds.
+pub type Bend = Int where 20 <= it <= 80
+
+// How many degrees a single turn may differ from the sky's bend.
+pub const wobble = 4
+
+// A bridge's end birds are at most this far from their banks.
+pub const shore = 70
+
+pub const fewest_birds = 14
+pub const most_birds = 26
+
+// A bridge swings through a band at least this broad, so that a straight guess can't follow it.
+const least_swing = 280.0
+
+// The walk keeps this far from the ends of the river, so that it has birds on both sides.
+const verge = 60
+
+// How far a bird may point from the next one and still lead to it. A bird of the bridge points
+// halfway through its turn, so it's off by half of the bend.
+pub fn slack(bend: Bend) -> Int { bend / 2 + 5 }
+
+// Whether two neighbors line up head to tail, as smoothly as a bridge of this bend has to.
+pub fn leads_to(from: Bird, to: Bird, bend: Bend) -> Bool {
+  if from.at == to.at or not from.at.is_within(reach, to.at) { return false }
+  way = from.at.direction_to(to.at)
+  angle_between(from.heading, way) <= slack(bend) and angle_between(to.heading, way) <= slack(bend)
+}
+
+pub fn is_chain(birds: [Bird], bend: Bend) -> Bool {
+  every i in 1..birds.size { leads_to(birds[i - 1], birds[i], bend) }
+}
+
+pub fn is_bridge(birds: [Bird], bend: Bend) -> Bool {
+  fewest_birds <= birds.size <= most_birds
+    and joins_banks(birds[0].at, birds[birds.size - 1].at, shore)
+    and is_chain(birds, bend)
+    and bends_by(birds, bend)
+}
+
+pub fn joins_banks(a: Point, b: Point, margin: Int) -> Bool {
+  min(a.x, b.x) <= margin and river_width - max(a.x, b.x) <= margin
+}
+
+fn bends_by(birds: [Bird], bend: Bend) -> Bool {
+  every i in 2..birds.size {
+    (turn(birds[i - 2].at, birds[i - 1].at, birds[i].at) - bend).abs() <= wobble
+  }
+}
+
+fn turn(from: Point, by_way_of: Point, to: Point) -> Int {
+  angle_between(from.direction_to(by_way_of), by_way_of.direction_to(to))
+}
+
+// Takes one random walk from the left bank. Most walks go astray, and then this returns none.
+pub fn wander(bend: Bend, edit rng: Rng) -> List<Bird>? {
+  claim if result is some(birds) { is_bridge(birds, bend) and flock.is_spread_out(birds) }
+
+  var birds = try walk(bend, edit rng)
+  if swing(birds) < least_swing { return none }
+  if rng.chance(0.5) { birds = birds.reversed().map(turned_around) }
+  if is_bridge(birds, bend) and flock.is_spread_out(birds) { birds } else { none }
+}
+
+fn walk(bend: Bend, edit rng: Rng) -> List<Bird>? {
+  var birds = List<Bird>()
+  var at = Point { x: rng.between(0, shore), y: rng.between(verge, river_length - verge) }
+  var course = F64(rng.between(-60, 60))
+  var side = 1.0
+  while birds.size < most_birds and verge <= at.y <= river_length - verge {
+    side = choose_side(side, course, bend, edit rng)
+    swerve = side * F64(bend + rng.between(1 - wobble, wobble - 1))
+    birds.push(Bird { at, heading: direction_of(course + swerve / 2.0) })
+    if at.x >= river_width - shore { return birds }
+    course += swerve
+    at = at.moved(step_length(edit rng), course)
+  }
+
+  none
+}
+
+// The walk prefers to keep curling the same way, since the birds of a zigzag would all be parallel,
+// and would stand out even to someone who couldn't join them up. It never turns far back.
+fn choose_side(last_side: F64, course: F64, bend: Bend, edit rng: Rng) -> F64 {
+  side = if rng.chance(0.75) { last_side } else { -last_side }
+  if (course + side * F64(bend)).abs() > 65.0 + 0.65 * F64(bend) { -side } else { side }
+}
+
+// As between neighbors in a scattered flock, short steps are more common than long ones.
+fn step_length(edit rng: Rng) -> F64 { F64(gap + 2) + F64(reach - gap - 4) * rng.float().pow(1.3) }
+
+// The breadth of the band that the birds fill, around the line between the first and the last.
+fn swing(birds: [Bird]) -> F64 {
+  [first, .., last] = birds else return 0.0
+  slope = F64(last.at.y - first.at.y) / F64(last.at.x - first.at.x)
+  offsets = birds.map(bird => F64(bird.at.y - first.at.y) - slope * F64(bird.at.x - first.at.x))
+  (offsets.max() else 0.0) - (offsets.min() else 0.0)
+}
+
+fn turned_around(bird: Bird) -> Bird { Bird { ..bird, heading: (bird.heading + 180) % 360 } }

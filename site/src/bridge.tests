@@ -1,0 +1,48 @@
+import random
+
+fn bird(x: Int, y: Int, heading: Int) -> Bird { Bird { at: Point { x, y }, heading } }
+
+// A bend of 20 allows 15 degrees either way, and a bend of 80 allows 45.
+expect leads_to(bird(0, 0, 15), bird(90, 0, 345), 20)
+expect not leads_to(bird(0, 0, 16), bird(90, 0, 0), 20)
+expect not leads_to(bird(0, 0, 0), bird(90, 0, 344), 20)
+expect leads_to(bird(0, 0, 45), bird(90, 0, 315), 80)
+
+// Birds that are too far apart, side by side, beak to beak or in the other order don't line up.
+expect leads_to(bird(0, 0, 0), bird(112, 0, 0), 20)
+expect not leads_to(bird(0, 0, 0), bird(113, 0, 0), 20)
+expect not leads_to(bird(0, 0, 0), bird(0, 90, 0), 80)
+expect not leads_to(bird(0, 0, 0), bird(90, 0, 180), 80)
+expect not leads_to(bird(90, 0, 0), bird(0, 0, 0), 80)
+expect not leads_to(bird(0, 0, 0), bird(0, 0, 0), 80)
+
+// Each step of this zigzag is 20 degrees off level, so it turns by 40.
+fn zigzag() -> List<Bird> {
+  List.filled_by(17, i => bird(20 + 85 * i, 400 + 31 * (i % 2), 0))
+}
+
+expect is_bridge(zigzag(), 40)
+expect not is_bridge(zigzag(), 50)
+expect not is_bridge(zigzag()[1..], 40)
+expect not is_bridge(zigzag()[..16], 40)
+expect not is_bridge([], 40)
+
+test "one bird that's missing or turned breaks a bridge" {
+  at = each(1..16)
+  var birds = zigzag()
+  birds[at].heading = 90
+  expect not is_bridge(birds, 40)
+  _ = birds.remove(at)
+  expect not is_bridge(birds, 40)
+}
+
+test "walks find bridges of every bend, flying both ways" {
+  bend: Bend = each(20, 30, 40, 50, 60, 70, 80)
+  var rng = random.new(bend), bridges = List<List<Bird>>()
+  for _ in 0..3000 {
+    if wander(bend, edit rng) is some(birds) { bridges.push(birds) }
+  }
+
+  expect bridges.count(birds => birds[0].at.x <= shore) >= 10
+  expect bridges.count(birds => birds[0].at.x >= river_width - shore) >= 10
+}
