@@ -1,0 +1,50 @@
+// Compares the spacing of the bridge with that of the other birds, so that only direction reveals
+// it.
+import math
+
+import ./flock { Bird, reach }
+
+// The most by which the bridge's spacing may differ from the flock's, as a share of the flock's.
+const tolerance = 0.03
+
+// The first `span` birds are the bridge. They blend in if they have as much room as the others do,
+// and follow each other at the distance that's usual between neighbors.
+pub fn blends_in(birds: [Bird], span: Size) -> Bool {
+  require span <= birds.size
+
+  (bridge, others) = (birds[..span], birds[span..])
+  is_alike(elbow_room(bridge, birds), elbow_room(others, birds))
+    and is_alike(mean(steps(bridge)), mean(neighbor_distances(others)))
+}
+
+fn is_alike(distance: F64, usual: F64) -> Bool { distance.is_near(usual, usual * tolerance) }
+
+// How far it is, on average, from one of `some_birds` to the nearest other bird in the sky.
+fn elbow_room(some_birds: [Bird], sky: [Bird]) -> F64 {
+  mean(some_birds.filter_map(bird => distance_to_nearest(bird, sky)))
+}
+
+fn distance_to_nearest(bird: Bird, sky: [Bird]) -> F64? {
+  squares = sky.map(other => bird.at.squared_distance(other.at))
+  F64(try squares.filter(square => square > 0).min()).sqrt()
+}
+
+fn steps(chain: [Bird]) -> List<F64> {
+  var lengths = List<F64>()
+  for i in 1..chain.size { lengths.push(chain[i - 1].at.distance(chain[i].at)) }
+  lengths
+}
+
+fn neighbor_distances(birds: [Bird]) -> List<F64> {
+  var distances = List<F64>()
+  for i, bird in birds {
+    for other in birds[..i] {
+      if bird.at.is_within(reach, other.at) { distances.push(bird.at.distance(other.at)) }
+    }
+  }
+
+  distances
+}
+
+// The mean of nothing is NaN, which is like no other distance.
+fn mean(distances: [F64]) -> F64 { math.sum(distances) / F64(distances.size) }
