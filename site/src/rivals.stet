@@ -28,7 +28,7 @@ pub spec fn has_no_rival(birds: [Bird], span: Int, bend: Bend) -> Bool {
   every a: Int, b: Int, c: Int, d: Int { not is_rival(birds, span, bend, a, b, c, d) }
 }
 
-fn find_rival(birds: [Bird], span: Size, bend: Bend) -> Four? {
+pub fn find_rival(birds: [Bird], span: Size, bend: Bend) -> Four? {
   claim if result is some((a, b, c, d)) { is_rival(birds, span, bend, a, b, c, d) }
   claim if result is none { has_no_rival(birds, span, bend) }
 

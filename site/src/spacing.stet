@@ -2,22 +2,23 @@
 // it.
 import math
 
-import ./flock { Bird, reach }
+import ./flock { Bird, reach, river_length, river_width }
 
 // The most by which the bridge's spacing may differ from the flock's, as a share of the flock's.
 const tolerance = 0.03
 
-// The first `span` birds are the bridge. They blend in if they have as much room as the others do,
-// and follow each other at the distance that's usual between neighbors.
+// The first `span` birds are the bridge. They blend in if they have as much room and as many
+// neighbors as the others do, and follow each other at the distance that's usual between neighbors.
 pub fn blends_in(birds: [Bird], span: Size) -> Bool {
   require span <= birds.size
 
   (bridge, others) = (birds[..span], birds[span..])
   is_alike(elbow_room(bridge, birds), elbow_room(others, birds))
+    and is_alike(crowding(bridge, birds), crowding(others, birds))
     and is_alike(mean(steps(bridge)), mean(neighbor_distances(others)))
 }
 
-fn is_alike(distance: F64, usual: F64) -> Bool { distance.is_near(usual, usual * tolerance) }
+fn is_alike(figure: F64, usual: F64) -> Bool { figure.is_near(usual, usual * tolerance) }
 
 // How far it is, on average, from one of `some_birds` to the nearest other bird in the sky.
 fn elbow_room(some_birds: [Bird], sky: [Bird]) -> F64 {
@@ -27,6 +28,17 @@ fn elbow_room(some_birds: [Bird], sky: [Bird]) -> F64 {
 fn distance_to_nearest(bird: Bird, sky: [Bird]) -> F64? {
   squares = sky.map(other => bird.at.squared_distance(other.at))
   F64(try squares.filter(square => square > 0).min()).sqrt()
+}
+
+// How many neighbors one of `some_birds` has, on average. A bird at the flock's edge has fewer
+// whether or not it's in the bridge, so it's left out.
+fn crowding(some_birds: [Bird], sky: [Bird]) -> F64 {
+  inner = some_birds.filter(is_far_from_edges)
+  mean(inner.map(bird => F64(sky.count(other => bird.at.is_within(reach, other.at)) - 1)))
+}
+
+fn is_far_from_edges(bird: Bird) -> Bool {
+  reach <= bird.at.x <= river_width - reach and reach <= bird.at.y <= river_length - reach
 }
 
 fn steps(chain: [Bird]) -> List<F64> {
@@ -46,5 +58,5 @@ fn neighbor_distances(birds: [Bird]) -> List<F64> {
   distances
 }
 
-// The mean of nothing is NaN, which is like no other distance.
-fn mean(distances: [F64]) -> F64 { math.sum(distances) / F64(distances.size) }
+// The mean of nothing is NaN, which is like no other figure.
+fn mean(figures: [F64]) -> F64 { math.sum(figures) / F64(figures.size) }

@@ -1,23 +1,36 @@
 import ./geometry { Point }
 
 fn row(y: Int, step: Int) -> List<Bird> {
-  List.filled_by(8, i => Bird { at: Point { x: i * step, y }, heading: 0 })
+  List.filled_by(8, i => Bird { at: Point { x: 200 + i * step, y }, heading: 0 })
 }
 
-expect blends_in(row(0, 100) + row(400, 100), 8)
-expect blends_in(row(0, 102) + row(400, 100), 8)
-expect not blends_in(row(0, 104) + row(400, 100), 8)
-expect not blends_in(row(0, 96) + row(400, 100), 8)
-expect not blends_in(row(0, 100), 8)
+expect blends_in(row(200, 100) + row(500, 100), 8)
+expect blends_in(row(200, 102) + row(500, 100), 8)
+expect not blends_in(row(200, 104) + row(500, 100), 8)
+expect not blends_in(row(200, 96) + row(500, 100), 8)
+expect not blends_in(row(200, 100), 8)
 
-test "a bridge with the usual steps stands out if other birds press against it" {
-  expect not blends_in(row(0, 100) + row(80, 100) + row(400, 100) + row(700, 100), 8)
+// Two rows that are 80 apart are like the rungs and rails of a ladder.
+fn ladder(y: Int, step: Int) -> List<Bird> { row(y, step) + row(y + 80, step) }
+
+expect elbow_room(row(200, 100), ladder(200, 100)) == 80.0
+expect crowding(row(200, 100), ladder(200, 100)) == 2.75
+expect crowding(row(200, 100) + row(0, 75), row(200, 100) + row(0, 75)) == 1.75
+expect steps(row(200, 100)[..3]) == [100.0, 100.0]
+
+expect neighbor_distances(ladder(200, 100)).sorted()
+  == List.filled(8, 80.0) + List.filled(14, 100.0)
+
+test "a bridge stands out if only its steps are unusual" {
+  birds = ladder(200, 110) + ladder(500, 110)
+  expect elbow_room(birds[..8], birds) == elbow_room(birds[8..], birds)
+  expect crowding(birds[..8], birds) == crowding(birds[8..], birds)
+  expect not blends_in(birds, 8)
 }
 
-test "a bridge with the usual room stands out if its steps are long" {
-  // Every bird's nearest is 80 away. The bridge steps by 110, and the others by 80 or 110.
-  others = row(80, 110) + row(400, 80)
-  expect elbow_room(row(0, 110), row(0, 110) + others) == 80.0
-  expect elbow_room(others, row(0, 110) + others) == 80.0
-  expect not blends_in(row(0, 110) + others, 8)
+test "a bridge stands out if only its number of neighbors is unusual" {
+  birds = row(200, 100) + row(500, 100) + row(600, 100)
+  expect elbow_room(birds[..8], birds) == elbow_room(birds[8..], birds)
+  expect mean(steps(birds[..8])) == mean(neighbor_distances(birds[8..]))
+  expect not blends_in(birds, 8)
 }

@@ -1,0 +1,60 @@
+// A sky is a flock with one bridge hidden in it. Its type holds every sky to the rules.
+import random { Rng }
+
+import ./bridge { Bend, is_bridge, leads_to }
+import ./flock { Bird, is_spread_out }
+import ./geometry { Point }
+import ./rivals { has_no_rival }
+import ./spacing { blends_in }
+
+// The first `span` birds are the bridge, from its tail to its head.
+pub type Sky { pub readonly birds: List<Bird>, pub readonly span: Size, pub readonly bend: Bend }
+  claim @span <= @birds.size and is_bridge(@birds[..@span], @bend)
+  claim is_spread_out(@birds)
+  claim blends_in(@birds, @span)
+  claim has_no_rival(@birds, @span, @bend)
+
+// Deals skies until one keeps every rule.
+pub fn deal(bend: Bend, edit rng: Rng) -> Sky {
+  claim result.bend == bend
+
+  loop {
+    if try_dealing(bend, edit rng) is some(sky) { return sky }
+  }
+}
+
+fn try_dealing(bend: Bend, edit rng: Rng) -> Sky? {
+  claim if result is some(sky) { sky.bend == bend }
+
+  var birds = try bridge.wander(bend, edit rng)
+  span = birds.size
+
+  // Scattering is the slow part, so don't begin it for a bridge that has a short cut of its own.
+  if rivals.find_rival(birds, span, bend) is not none { return none }
+  flock.scatter_around(edit birds, edit rng)
+  if not rivals.turn_rivals(edit birds, span, bend, edit rng) { return none }
+  if not blends_in(birds, span) { return none }
+  Sky { birds, span, bend }
+}
+
+// Where the birds of the bridge are, in order.
+pub fn Sky.path(self) -> List<Point> { @birds[..@span].map(bird => bird.at) }
+
+// The bridge is one unbroken list with no repeats.
+pub proof fn bridge_is_unbroken(sky: Sky) {
+  claim every i in 1..sky.span { leads_to(sky.birds[i - 1], sky.birds[i], sky.bend) }
+  claim every later in 0..sky.span {
+    every earlier in 0..later { sky.birds[earlier].at != sky.birds[later].at }
+  }
+}
+
+// A player is never wrong for following a real chain. Whichever birds they pick, if four or more
+// line up as smoothly as the bridge does, then they're the bridge's own, in its own order.
+pub proof fn only_the_bridge_lines_up(sky: Sky, picked: [Int]) {
+  require picked.size >= 4 and every i in picked { 0 <= i < sky.birds.size }
+  require every i in 1..picked.size {
+    leads_to(sky.birds[picked[i - 1]], sky.birds[picked[i]], sky.bend)
+  }
+
+  claim every i in 1..picked.size { picked[i] == picked[i - 1] + 1 and picked[i] < sky.span }
+}
