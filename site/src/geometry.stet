@@ -32,6 +32,11 @@ pub fn Point.moved(self, distance: F64, degrees: F64) -> Point {
   Point.nearest(F64(@x) + distance * radians.cos(), F64(@y) + distance * radians.sin())
 }
 
+// The point that's `share` of the way from here to `other`.
+pub fn Point.toward(self, other: Point, share: F64) -> Point {
+  Point.nearest(F64(@x) + F64(other.x - @x) * share, F64(@y) + F64(other.y - @y) * share)
+}
+
 pub fn direction_of(degrees: F64) -> Direction { degrees.round().to_int_clamped().floor_mod(360) }
 
 // The smaller of the two turns that lead from one direction to the other.

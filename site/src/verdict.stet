@@ -1,0 +1,67 @@
+// Decides whether a thread follows the bridge.
+import ./flock { is_over_river }
+import ./geometry { Point }
+
+// The thread touches a bird if it passes this close. That's generous, since it's drawn from memory.
+const grasp = 65
+
+// A stitch is astray if it's further than this from every bird of the bridge.
+const leeway = 85
+
+pub type Outcome = found | too_few_birds | wandered
+
+pub data Verdict { outcome: Outcome, touched: Int, span: Int }
+
+pub fn touches(stitches: [Point], bird: Point) -> Bool {
+  stitches.any(stitch => stitch.is_within(grasp, bird))
+}
+
+// It's natural to start from a star, so the part of a thread that's outside the flock is free.
+fn is_astray(stitch: Point, path: [Point]) -> Bool {
+  is_over_river(stitch) and not path.any(bird => stitch.is_within(leeway, bird))
+}
+
+// The bridge is found if the thread touches three quarters of its birds, and no more than a quarter
+// of the thread is astray. The second rule is what stops a scribble over the whole sky.
+pub fn judge(stitches: [Point], path: [Point]) -> Verdict {
+  claim result.span == path.size and result.touched == path.count(bird => touches(stitches, bird))
+  claim (result.outcome == :found)
+    == (4 * result.touched >= 3 * path.size
+      and 4 * stitches.count(stitch => is_astray(stitch, path)) <= stitches.count(is_over_river))
+
+  touched = path.count(bird => touches(stitches, bird))
+  astray = stitches.count(stitch => is_astray(stitch, path))
+  outcome: Outcome = if 4 * touched < 3 * path.size {
+    :too_few_birds
+  } else if 4 * astray > stitches.count(is_over_river) {
+    :wandered
+  } else {
+    :found
+  }
+
+  Verdict { outcome, touched, span: path.size }
+}
+
+// Someone who passes through every bird, and never gets more than 60 from one, is never refused.
+// The middle of the longest step is 56 from its ends.
+pub proof fn a_faithful_trace_wins(stitches: [Point], path: [Point]) {
+  require every bird in path {
+    any stitch in stitches { stitch.squared_distance(bird) <= 12 * 12 }
+  }
+
+  require every stitch in stitches {
+    any bird in path { stitch.squared_distance(bird) <= 60 * 60 }
+  }
+
+  claim judge(stitches, path).outcome == :found
+}
+
+// Nobody wins with a thread that stays more than 100 from every bird, or with no thread at all.
+pub proof fn a_distant_trace_loses(stitches: [Point], path: [Point]) {
+  require not path.is_empty()
+  require every bird in path {
+    every stitch in stitches { stitch.squared_distance(bird) > 100 * 100 }
+  }
+
+  claim judge(stitches, path).outcome != :found
+}
