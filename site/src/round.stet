@@ -1,0 +1,72 @@
+// One sky, from the wait for the moon to the verdict. Times are in milliseconds.
+import ./geometry { Point }
+import ./sky { Sky }
+import ./thread { Thread }
+import ./verdict { Verdict, judge }
+
+pub const wait_for_moon = 1200
+
+pub table Pace | label: Str | seconds: Int {
+  glance       | "Glance"   | 3
+  look         | "Look"     | 6
+  gaze         | "Gaze"     | 12
+}
+
+pub fn Pace.milliseconds(self) -> Int { @seconds * 1000 }
+
+// The flock can be seen only while the stage is moonlit, and again once the round has ended.
+pub type Stage = waiting | moonlit | dark | ended(Verdict)
+
+pub type Round {
+  pub readonly sky: Sky,
+  pub readonly pace: Pace,
+  pub readonly thread: Thread = Thread(),
+  pub readonly stage: Stage = :waiting,
+  pub readonly stage_time: Int = 0,
+}
+  claim @stage_time >= 0
+  claim if @stage == :waiting { @stage_time < wait_for_moon }
+  // The look is never longer than the pace allows.
+  claim if @stage == :moonlit { @stage_time < @pace.milliseconds() }
+  // The verdict is always that of the thread which is shown.
+  claim if @stage is :ended(verdict) { verdict == judge(@thread.stitches, @sky.path()) }
+
+pub fn Round.new(sky: Sky, pace: Pace) -> Round { Round { sky, pace } }
+
+pub fn Round.advance(edit self, time: u16) {
+  // There's no second look, and time alone never ends a round.
+  claim if old @stage is :dark | :ended(_) { @stage == old @stage }
+  claim if old @stage == :moonlit { @stage is :moonlit | :dark }
+
+  @stage_time += time
+  if @stage == :waiting and @stage_time >= wait_for_moon {
+    (@stage, @stage_time) = (:moonlit, 0)
+  } else if @stage == :moonlit and @stage_time >= @pace.milliseconds() {
+    (@stage, @stage_time) = (:dark, 0)
+  }
+}
+
+pub fn Round.can_trace(self) -> Bool { @stage is :moonlit | :dark }
+
+pub fn Round.begin_stroke(edit self, at: Point) {
+  if @can_trace() { @thread.begin_stroke(at) }
+}
+
+pub fn Round.draw_to(edit self, to: Point) {
+  if @can_trace() { @thread.draw_to(to) }
+}
+
+pub fn Round.replace_thread(edit self, thread: Thread) {
+  if @can_trace() { @thread = thread }
+}
+
+// Returns the verdict, but only the first time, so that no sky is counted twice.
+pub fn Round.end(edit self) -> Verdict? {
+  claim (result is not none) == old @can_trace()
+  claim if result is some(verdict) { @stage == :ended(verdict) } else { identical(self, old self) }
+
+  if not @can_trace() { return none }
+  verdict = judge(@thread.stitches, @sky.path())
+  (@stage, @stage_time) = (:ended(verdict), 0)
+  verdict
+}
