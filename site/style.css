@@ -5,15 +5,52 @@
 :root {
   --font-heading: "Iowan Old Style", "Palatino Linotype", Palatino, Georgia, "Liberation Serif", serif;
   --night: #090c24;
+  --mist: #b9c1ee;
+  --gold: #ffcd73;
 }
 
-html, body { background: var(--night); color: #eef0ff; }
+html, body { background: var(--night); }
 
 main {
   display: grid;
-  grid-template: 4rem minmax(0, 1fr) 6rem / minmax(0, 1fr);
+  grid-template: "top" auto "stage" minmax(0, 1fr) "bottom" auto / minmax(0, 1fr);
   height: 100dvh;
+  background: none;
+  color: #f1f2ff;
 }
 
-canvas { position: fixed; inset: 0; width: 100%; height: 100%; }
-header, footer { position: relative; }
+main > canvas {
+  position: fixed;
+  inset: 0;
+  width: 100%;
+  height: 100%;
+  cursor: crosshair;
+  touch-action: none;
+}
+
+#stage { grid-area: stage; }
+main > header { grid-area: top; }
+main > footer { grid-area: bottom; }
+
+main > :is(header, footer) {
+  position: relative;
+  width: min(100%, 78rem);
+  margin: 0 auto;
+  padding-inline: clamp(0.75rem, 3vw, 2rem);
+  user-select: none;
+}
+
+.buttons { display: flex; flex: none; gap: 0.6rem; }
+
+button {
+  min-height: 2.6rem;
+  padding-inline: 1.2rem;
+  border: 1px solid #b9c1ee55;
+  border-radius: 2rem;
+  background: #141a48aa;
+  color: inherit;
+}
+
+button:hover { background: #27307a; }
+button.primary { border-color: transparent; background: var(--gold); color: #201500; font-weight: 600; }
+button.primary:hover { background: #ffdf9f; }

@@ -1,16 +1,137 @@
-import random
-import test_tabs { css, open_tab }
+import test_tabs { css, role, wait }
 
-import ./frame { Box, Frame }
-import ./sky
+import ./geometry { Point }
+import ./player {
+  canvas, click_and_wait_for_moon, colors_at, detail, drag_through, frame_of, headline, lanterns,
+  open_game, sky_after, start_game, trace_through,
+}
 
-test "every bird is painted where the sky has it" with test_tabs {
-  tab = open_tab("/")
-  room = tab.bounding_box(css("#stage"))
-  frame = Frame.fit(Box { left: room.x, top: room.y, width: room.width, height: room.height })
-  var rng = random.new(3)
-  for bird in sky.deal(30, edit rng).birds {
-    (x, y) = frame.to_window(bird.at)
-    expect tab.color_at(css("canvas"), x, y).b < 100
+with test_tabs
+
+const holds = "The bridge holds, and the stars meet."
+const tracing = "Trace the bridge from bank to bank."
+
+test "every bird is painted in its place, with its tail behind it" {
+  tab = start_game()
+  birds = sky_after([]).birds
+  tails = birds.map(bird => bird.at.moved(-25.0, F64(bird.heading)))
+  beside = birds.map(bird => bird.at.moved(25.0, F64(bird.heading) + 70.0))
+  expect colors_at(tab, birds.map(bird => bird.at.moved(8.0, F64(bird.heading))))
+    .all(color => color.g < 110)
+  expect colors_at(tab, tails).all(color => color.g < 110)
+  expect colors_at(tab, beside).all(color => color.g > 140)
+}
+
+test "the flock shows only during the look" {
+  tab = open_game()
+  birds = sky_after([]).birds[..30].map(bird => bird.at)
+  tab.click("Begin")
+  wait(600ms)
+  expect detail(tab) == "This bridge bends about 20° at every bird."
+  empty_sky = colors_at(tab, birds)
+  wait(6200ms)
+  expect headline(tab) == tracing and colors_at(tab, birds) != empty_sky
+  wait(1s)
+  expect headline(tab) == "The moon has gone." and colors_at(tab, birds) == empty_sky
+}
+
+test "tracing the bridge leads on to a sharper one" {
+  tab = start_game()
+  path = sky_after([]).path()
+  trace_through(tab, path)
+  expect headline(tab) == holds
+  expect detail(tab) == "You followed {path.size} of its {path.size} birds."
+  wait(1s)
+  click_and_wait_for_moon(tab, "On to 30°")
+  expect tab.texts(css(".bends .found")) == ["20°"]
+  expect tab.texts(css(".bends [aria-current]")) == ["30°"]
+
+  // This one is traced backward, and from memory.
+  wait(7s)
+  trace_through(tab, sky_after([true]).path().reversed())
+  expect headline(tab) == holds and lanterns(tab) == 3
+}
+
+test "a wrong line costs a lantern, and the same bend is tried again" {
+  tab = start_game()
+  trace_through(tab, [Point { x: 0, y: 400 }, Point { x: 1400, y: 400 }])
+  expect detail(tab).ends_with("which is too few.") and lanterns(tab) == 2
+  expect tab.is_visible(role(:img, "2 lanterns left"))
+  wait(1s)
+  click_and_wait_for_moon(tab, "Try another at 20°")
+  trace_through(tab, sky_after([false]).path())
+  expect headline(tab) == holds
+}
+
+test "a scribble over everything doesn't count" {
+  tab = start_game()
+  trace_through(tab, List.filled_by(24, i => Point { x: i * 60, y: 840 * (i % 2) }))
+  expect detail(tab).ends_with("but strayed too far.")
+}
+
+test "giving up twice in a hurry costs one lantern, and doesn't skip the answer" {
+  tab = start_game()
+  tab.double_click("I can’t find it")
+  expect headline(tab) == "Here it was." and lanterns(tab) == 2
+}
+
+test "a thread can be left, and carried on from either end" {
+  tab = start_game()
+  path = sky_after([]).path()
+  trace_through(tab, path[6..])
+  wait(200ms)
+  expect headline(tab) == tracing
+  expect colors_at(tab, [path[6]]).all(color => color.r > 220 and color.g < 90)
+  for bird in reverse path[..6] { trace_through(tab, [bird]) }
+  expect headline(tab) == holds
+}
+
+test "a false start can be cleared, and most of a bridge is enough" {
+  tab = start_game()
+  path = sky_after([]).path()
+  trace_through(tab, [Point { x: 200, y: 0 }, Point { x: 1200, y: 0 }, Point { x: 1200, y: 840 }])
+  tab.click("Start over")
+  trace_through(tab, path[3..])
+  tab.click("Cross here")
+  expect detail(tab) == "You followed {path.size - 3} of its {path.size} birds."
+}
+
+test "a pointer that's down before the moon comes out still traces" {
+  tab = open_game()
+  path = sky_after([]).path()
+  tab.click("Begin")
+  wait(400ms)
+  drag_through(tab, [path[0]])
+  wait(2s)
+  for bird in path {
+    (x, y) = frame_of(tab).to_window(bird)
+    tab.point_at(canvas(), x, y)
   }
+
+  tab.pointer_up()
+  expect headline(tab) == holds
+}
+
+test "on a phone, a second finger is ignored and an interrupted touch isn't judged" {
+  tab = open_game(390, 800)
+  click_and_wait_for_moon(tab, "Begin")
+  places = sky_after([]).path().map(bird => frame_of(tab).to_window(bird))
+  tab.finger_down(canvas(), places[0].0, places[0].1)
+  tab.finger_down(canvas(), 30.0, 400.0, finger: 2)
+  tab.finger_move(canvas(), 360.0, 400.0, finger: 2)
+  tab.finger_up(finger: 2)
+  for (x, y) in places { tab.finger_move(canvas(), x, y) }
+  tab.cancel_touch()
+  expect tab.is_visible("Cross here") and not tab.overflows_horizontally(css("html"))
+  tab.click("Cross here")
+  expect headline(tab) == holds
+}
+
+test "the look waits while the tab is hidden" {
+  tab = start_game()
+  tab.hide()
+  wait(1m)
+  tab.show()
+  wait(1s)
+  expect headline(tab) == tracing
 }

@@ -48,6 +48,15 @@ pub fn Round.advance(edit self, time: u16) {
 
 pub fn Round.can_trace(self) -> Bool { @stage is :moonlit | :dark }
 
+// How much of the look is left, from 1 down to 0.
+pub fn Round.look_left(self) -> F64 {
+  match @stage {
+    :waiting => 1.0
+    :moonlit => 1.0 - F64(@stage_time) / F64(@pace.milliseconds())
+    else => 0.0
+  }
+}
+
 pub fn Round.begin_stroke(edit self, at: Point) {
   if @can_trace() { @thread.begin_stroke(at) }
 }
@@ -56,8 +65,8 @@ pub fn Round.draw_to(edit self, to: Point) {
   if @can_trace() { @thread.draw_to(to) }
 }
 
-pub fn Round.replace_thread(edit self, thread: Thread) {
-  if @can_trace() { @thread = thread }
+pub fn Round.clear_thread(edit self) {
+  if @can_trace() { @thread = Thread() }
 }
 
 // Returns the verdict, but only the first time, so that no sky is counted twice.

@@ -38,7 +38,7 @@ test "a bridge can be traced in the dark, and the round then ends once" {
   trace_bridge(edit round)
   expect round.end()?.outcome == :found
   ended = copy round
-  round.replace_thread(Thread())
+  round.clear_thread()
   round.draw_to(Point { x: 0, y: 0 })
   expect round.end() is none and round == ended
 }

@@ -3,6 +3,7 @@ import browser
 import math { tau }
 
 import ../frame { Frame }
+import ../geometry { Point }
 
 pub type Pen = CanvasRenderingContext2D
 
@@ -13,6 +14,7 @@ pub fn Color.css(self, opacity: F64) -> Text {
 }
 
 pub const gold = Color { red: 255, green: 205, blue: 115 }
+pub const red = Color { red: 240, green: 50, blue: 80 }
 pub const white = Color { red: 255, green: 255, blue: 255 }
 
 // The canvas's size in CSS pixels, the screen's pixels to each of those, and where the sky goes.
@@ -38,6 +40,19 @@ pub fn dot(pen: Pen, x: F64, y: F64, radius: F64) {
   pen.begin_path()
   pen.arc(x, y, radius, 0, tau)
   pen.fill()
+}
+
+pub fn polyline(pen: Pen, points: [Point]) {
+  pen.begin_path()
+  for point in points { pen.line_to(point.x, point.y) }
+}
+
+pub fn stroke(pen: Pen, width: F64, color: Str) {
+  pen.line_cap = :round
+  pen.line_join = :round
+  pen.line_width = width
+  pen.stroke_style = color
+  pen.stroke()
 }
 
 // A soft patch of light that fades to nothing at `radius`.

@@ -1,6 +1,7 @@
 // A magpie as it's seen from above. It's long and narrow, so that its direction is what shows.
 import browser
 
+import ../flock { Bird }
 import ./brush { Pen }
 
 // The outlines are SVG paths of a bird at the origin that faces along x.
@@ -17,6 +18,10 @@ pub fn Magpie.new() -> Magpie {
 
 // `wingspan` is 1 for a bird that's gliding, and changes as it flaps.
 pub data Pose { x: F64, y: F64, degrees: F64, size: F64 = 1.0, wingspan: F64 = 1.0 }
+
+pub fn gliding(bird: Bird) -> Pose {
+  Pose { x: F64(bird.at.x), y: F64(bird.at.y), degrees: F64(bird.heading) }
+}
 
 pub fn Magpie.paint(self, pen: Pen, pose: Pose) {
   pen.save()

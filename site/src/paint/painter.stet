@@ -1,10 +1,13 @@
 // Paints the whole picture, from the back to the front.
 import browser
 
+import ../flock { Bird }
+import ../geometry { Point }
+import ../scene { Scene }
 import ../sky { Sky }
 import ./backdrop { Backdrop }
-import ./brush { Pen, Surface }
-import ./magpie { Magpie, Pose }
+import ./brush { Pen, Surface, red }
+import ./magpie { Magpie }
 
 pub type Painter { pen: Pen, pub readonly surface: Surface, backdrop: Backdrop, magpie: Magpie }
 
@@ -13,10 +16,27 @@ pub fn Painter.new(pen: Pen, surface: Surface) -> Painter {
   Painter { pen, surface, backdrop: Backdrop(surface), magpie: Magpie() }
 }
 
-pub fn Painter.paint(self, sky: Sky) {
-  @backdrop.paint(@pen, 1.0)
+pub fn Painter.paint(self, sky: Sky, stitches: [Point], scene: Scene) {
+  @backdrop.paint(@pen, scene.moonlight)
   @surface.use_sky_units(@pen)
-  for bird in sky.birds {
-    @magpie.paint(@pen, Pose { x: F64(bird.at.x), y: F64(bird.at.y), degrees: F64(bird.heading) })
-  }
+  @paint_flock(sky.birds, scene.flock_opacity)
+  paint_thread(@pen, stitches)
+}
+
+// This isn't told which birds are the bridge, so it can't paint them any differently.
+fn Painter.paint_flock(self, birds: [Bird], opacity: F64) {
+  if opacity <= 0.0 { return }
+  @pen.global_alpha = opacity
+  for bird in birds { @magpie.paint(@pen, magpie.gliding(bird)) }
+  @pen.global_alpha = 1
+}
+
+// It's the red thread that, in another old story, ties together two people who are meant to meet.
+fn paint_thread(pen: Pen, stitches: [Point]) {
+  last = stitches.last() else return
+  brush.polyline(pen, stitches)
+  brush.stroke(pen, 13.0, red.css(0.2))
+  brush.stroke(pen, 5.0, red.css(1.0))
+  pen.fill_style = red.css(1.0)
+  for end in [stitches[0], last] { brush.dot(pen, F64(end.x), F64(end.y), 7.0) }
 }

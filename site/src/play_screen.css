@@ -1,0 +1,68 @@
+.status-bar {
+  display: grid;
+  grid-template-columns: 1fr auto 1fr;
+  align-items: center;
+  height: 3.75rem;
+}
+
+.bends { display: flex; gap: 0.3rem; margin: 0; padding: 0; list-style: none; }
+
+.bends li {
+  margin: 0;
+  padding: 0.15rem 0.5rem;
+  border: 1px solid transparent;
+  border-radius: 1rem;
+  color: var(--mist);
+  font-size: 0.85rem;
+}
+
+.bends li.found { color: var(--gold); }
+.bends li.found::before { content: "✦ " / "found "; }
+.bends li[aria-current] { border-color: currentColor; font-weight: 600; }
+.bends li[aria-current]:not(.found) { color: white; }
+
+.moon { width: 2.6rem; height: 2.6rem; overflow: visible; }
+.moon circle { fill: #161b48; stroke: #565fa8; stroke-width: 0.4; }
+.moon path { fill: #fff6dc; filter: drop-shadow(0 0 2px #fff6dcaa); }
+
+/* The padding leaves the corner for the sound button. */
+.lanterns { display: flex; gap: 0.6rem; justify-self: end; padding-right: 3rem; }
+
+.lantern {
+  width: 1.15rem;
+  height: 1.45rem;
+  border-block: 3px solid #565fa8;
+  border-radius: 45% / 38%;
+  background: #23295e;
+  transition: background 0.8s, box-shadow 0.8s;
+}
+
+.lantern.lit {
+  border-color: #c9913a;
+  background: radial-gradient(#ffe2a0, #f0503c 75%);
+  box-shadow: 0 0 14px #ff7a45aa;
+}
+
+/* Its height is fixed, so that the sky never shifts under a finger when the words change. */
+.prompt { display: flex; align-items: center; justify-content: space-between; gap: 1rem; height: 5.5rem; }
+.prompt p { display: grid; margin: 0; line-height: 1.3; }
+.prompt strong { font: 1.4rem var(--font-heading); }
+.prompt span { color: var(--mist); }
+
+@media (max-width: 56rem) {
+  .bends li:not([aria-current]) { display: none; }
+}
+
+@media (max-width: 40rem) {
+  .status-bar { height: 3rem; }
+  .prompt { flex-direction: column; justify-content: start; gap: 0.4rem; height: 6.4rem; text-align: center; }
+  .prompt strong { font-size: 1.15rem; }
+  .prompt span { font-size: 0.85rem; }
+}
+
+@media (max-height: 30rem) and (min-width: 40rem) {
+  .status-bar { height: 2.6rem; }
+  .moon { width: 2rem; height: 2rem; }
+  .prompt { height: 3.4rem; }
+  .prompt strong { font-size: 1.1rem; }
+}

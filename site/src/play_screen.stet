@@ -1,0 +1,88 @@
+// The words and buttons above and below a sky that's being played.
+import ./game
+import ./night { Night, bend_at, bend_count, lantern_count }
+import ./round { Round }
+import ./verdict { Verdict }
+
+// The next button takes the place of the last one, so it waits until a double click is over.
+const pause_after_verdict = 900
+
+pub view StatusBar(night: Night, round: Round) {
+  <header class="status-bar">
+    <ol class="bends" aria-label="Bends">
+      for level in 0..bend_count {
+        <li
+          class.found={level < night.bridges_found}
+          aria-current={if bend_at(level) == round.sky.bend { "step" }}
+        >
+          "{bend_at(level)}°"
+        </li>
+      }
+    </ol>
+    <Moon left={round.look_left()}/>
+    <div
+      class="lanterns"
+      role="img"
+      aria-label="{night.lanterns.with_noun("lantern", "lanterns")} left"
+    >
+      for i in 0..lantern_count {
+        <span class="lantern" class.lit={i < night.lanterns}></span>
+      }
+    </div>
+  </header>
+}
+
+// The moon wanes as the look runs out.
+view Moon(left: F64) {
+  live terminator = 10.0 * (2.0 * left - 1.0)
+
+  <svg class="moon" viewBox="-12 -12 24 24" aria-hidden="true">
+    <circle r="10"/>
+    <path d="M0 -10A10 10 0 0 0 0 10A{@terminator.abs()} 10 0 0 {if @terminator > 0.0 { 0 } else { 1 }} 0 -10"/>
+  </svg>
+}
+
+pub view Prompt(night: Night, round: Round) {
+  live words = words_for(round)
+
+  <footer class="prompt">
+    <p role="status"><strong>{@words.0}</strong>" "<span>{@words.1}</span></p>
+    <div class="buttons">
+      if round.can_trace() and round.thread.is_empty() {
+        <button on.click={game.end_round()}>"I can’t find it"</button>
+      } else if round.can_trace() {
+        <button on.click={game.clear_thread()}>"Start over"</button>
+        <button class="primary" on.click={game.end_round()}>"Cross here"</button>
+      } else if round.stage is :ended(_) and round.stage_time >= pause_after_verdict {
+        <button class="primary" autofocus on.click={game.next_sky()}>
+          match night.next_bend() {
+            none => "See the dawn"
+            some(bend) if bend == round.sky.bend => "Try another at {bend}°"
+            some(bend) => "On to {bend}°"
+          }
+        </button>
+      }
+    </div>
+  </footer>
+}
+
+// A headline, and a line to go under it.
+fn words_for(round: Round) -> (Text, Text) {
+  match round.stage {
+    :waiting =>
+      ("The magpies are gathering…", "This bridge bends about {round.sky.bend}° at every bird.")
+    :moonlit => ("Trace the bridge from bank to bank.", "Its birds line up head to tail.")
+    :dark => ("The moon has gone.", "Finish from memory. There’s no hurry now.")
+    :ended(verdict) => words_for_verdict(verdict, round.thread.is_empty())
+  }
+}
+
+fn words_for_verdict(verdict: Verdict, gave_up: Bool) -> (Text, Text) {
+  followed = "You followed {verdict.touched} of its {verdict.span} birds"
+  match verdict.outcome {
+    :found => ("The bridge holds, and the stars meet.", "{followed}.")
+    :too_few_birds if gave_up => ("Here it was.", "A lantern goes out.")
+    :too_few_birds => ("The bridge was here.", "{followed}, which is too few.")
+    :wandered => ("The bridge was here.", "{followed}, but strayed too far.")
+  }
+}

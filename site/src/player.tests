@@ -1,0 +1,79 @@
+// Helpers that play the page as a person would. They all play night 7.
+import test_tabs { BrowserTab, css, open_blank_tab, wait }
+
+import ./frame { Box, Frame }
+import ./geometry { Point }
+import ./night { Night }
+import ./sky { Sky }
+import ./verdict { Verdict }
+
+pub fn canvas() -> Text { css("canvas") }
+
+pub fn open_game(width: Int = 900, height: Int = 620) -> BrowserTab {
+  tab = open_blank_tab()
+  tab.resize(width, height)
+  tab.add_touch_screen()
+  tab.set_frame_rate(5)
+  tab.visit("/?night=7")
+  tab
+}
+
+// Opens the page, and waits until the first sky is in full moonlight.
+pub fn start_game() -> BrowserTab {
+  tab = open_game()
+  click_and_wait_for_moon(tab, "Begin")
+  tab
+}
+
+pub fn click_and_wait_for_moon(tab: BrowserTab, button: Str) {
+  tab.click(button)
+  wait(2s)
+}
+
+// The sky that follows these finds and misses.
+pub fn sky_after(finds: [Bool]) -> Sky {
+  var night = Night(7)
+  for is_found in finds {
+    night.record(
+      Verdict { outcome: if is_found { :found } else { :wandered }, touched: 0, span: 0 },
+      [],
+    )
+  }
+
+  night.deal() else panic("the night is over")
+}
+
+pub fn frame_of(tab: BrowserTab) -> Frame {
+  room = tab.bounding_box(css("#stage"))
+  Frame.fit(Box { left: room.x, top: room.y, width: room.width, height: room.height })
+}
+
+// Presses at the first point and moves through the others, without letting go.
+pub fn drag_through(tab: BrowserTab, points: [Point]) {
+  frame = frame_of(tab)
+  for i, point in points {
+    (x, y) = frame.to_window(point)
+    tab.point_at(canvas(), x, y)
+    if i == 0 { tab.pointer_down() }
+  }
+}
+
+pub fn trace_through(tab: BrowserTab, points: [Point]) {
+  drag_through(tab, points)
+  tab.pointer_up()
+}
+
+pub fn colors_at(tab: BrowserTab, points: [Point]) -> List<test_tabs.TestColor> {
+  frame = frame_of(tab)
+  var colors = List<test_tabs.TestColor>()
+  for point in points {
+    (x, y) = frame.to_window(point)
+    colors.push(tab.color_at(canvas(), x, y))
+  }
+
+  colors
+}
+
+pub fn headline(tab: BrowserTab) -> Text { tab.texts(css(".prompt strong")).join("") }
+pub fn detail(tab: BrowserTab) -> Text { tab.texts(css(".prompt span")).join("") }
+pub fn lanterns(tab: BrowserTab) -> Int { tab.count(css(".lantern.lit")) }

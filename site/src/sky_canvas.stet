@@ -1,0 +1,60 @@
+// The canvas behind the whole page, with its frame loop and its pointer.
+import browser
+
+import ./frame { Box, Frame }
+import ./game
+import ./geometry { Point }
+import ./paint/brush { Surface }
+import ./paint/painter { Painter }
+import ./scene
+
+// A hidden tab gets no frames. A long gap counts as this much, so the look waits for the player.
+const longest_frame = 250
+
+pub view SkyCanvas() {
+  <canvas
+    role="img"
+    aria-label="A flock of magpies over a river of stars"
+    on.mount={await animate(element)}
+    on.pointerdown={if event.button == 0 { game.press(event.id, place_of(event)) }}
+    on.pointermove={game.drag(event.id, place_of(event))}
+    on.pointerup={game.release(event.id)}
+    on.pointercancel={game.interrupt(event.id)}
+  ></canvas>
+}
+
+fn place_of(event: PointerEvent) -> Point { current_frame().to_sky(event.x, event.y) }
+
+// The page's layout leaves an empty stage between its words, and the sky is fitted into that.
+fn current_frame() -> Frame {
+  room = document.element("div#stage").get_bounding_client_rect()
+  Frame.fit(Box { left: room.left, top: room.top, width: room.width, height: room.height })
+}
+
+fn measure(canvas: HTMLCanvasElement) -> Surface {
+  Surface {
+    width: F64(canvas.client_width),
+    height: F64(canvas.client_height),
+    density: min(window.device_pixel_ratio, 2.0),
+    frame: current_frame(),
+  }
+}
+
+fn animate(canvas: HTMLCanvasElement) {
+  pen = canvas.get_context("2d") else return
+  var painter = Painter(pen, measure(canvas))
+  var last_frame = (await Window.next_frame()).floor()
+  loop {
+    now = (await Window.next_frame()).floor()
+    game.advance(u16((now - last_frame).to_int_clamped(0, longest_frame)))
+    last_frame = now
+    surface = measure(canvas)
+    if surface != painter.surface { painter = Painter(pen, surface) }
+    paint(painter)
+  }
+}
+
+fn paint(painter: Painter) {
+  round = game.round else return
+  painter.paint(round.sky, round.thread.stitches, scene.of_round(round))
+}
