@@ -1,10 +1,12 @@
-import test_tabs { css, role, wait }
+import test_tabs { TestColor, css, role, wait }
 
 import ./geometry { Point }
 import ./player {
   canvas, click_and_wait_for_moon, colors_at, detail, drag_through, frame_of, headline, lanterns,
   open_game, sky_after, start_game, trace_through,
 }
+
+import ./route
 
 with test_tabs
 
@@ -134,4 +136,36 @@ test "the look waits while the tab is hidden" {
   tab.show()
   wait(1s)
   expect headline(tab) == tracing
+}
+
+fn is_white(color: TestColor) -> Bool { min(color.r, min(color.g, color.b)) > 245 }
+fn is_golden(color: TestColor) -> Bool { color.r > 200 and color.r > color.b + 15 }
+
+test "after a find, only the bridge is left, and the stars meet on it" {
+  tab = start_game()
+  sky = sky_after([])
+  path = sky.path()
+  homes = [route.weaver_home, route.cowherd_home]
+  between_birds = [1, 2, path.size - 2].map(i => path[i].toward(path[i + 1], 0.5))
+  expect colors_at(tab, homes).all(is_white) and not colors_at(tab, between_birds).any(is_golden)
+
+  trace_through(tab, path)
+  wait(5s)
+  (weaver, cowherd) = route.places(path, 1.0)
+  expect colors_at(tab, [weaver, cowherd]).all(is_white) and not colors_at(tab, homes).any(is_white)
+  expect colors_at(tab, between_birds).all(is_golden)
+
+  // A bird's body is darker than any part of the river.
+  bodies = sky.birds.map(bird => bird.at.moved(18.0, F64(bird.heading)))
+  expect colors_at(tab, bodies[..3]).all(color => color.b < 50)
+  expect colors_at(tab, bodies[sky.span..]).all(color => color.b >= 50)
+}
+
+test "after a miss, the bridge is shown and the stars stay apart" {
+  tab = start_game()
+  path = sky_after([]).path()
+  tab.click("I can’t find it")
+  wait(6s)
+  expect colors_at(tab, [route.weaver_home, route.cowherd_home]).all(is_white)
+  expect colors_at(tab, [path[8].toward(path[9], 0.5)]).all(is_golden)
 }

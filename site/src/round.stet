@@ -23,6 +23,7 @@ pub type Round {
   pub readonly thread: Thread = Thread(),
   pub readonly stage: Stage = :waiting,
   pub readonly stage_time: Int = 0,
+  pub readonly ended_in_moonlight: Bool = false,
 }
   claim @stage_time >= 0
   claim if @stage == :waiting { @stage_time < wait_for_moon }
@@ -76,6 +77,7 @@ pub fn Round.end(edit self) -> Verdict? {
 
   if not @can_trace() { return none }
   verdict = judge(@thread.stitches, @sky.path())
+  @ended_in_moonlight = @stage == :moonlit
   (@stage, @stage_time) = (:ended(verdict), 0)
   verdict
 }

@@ -50,11 +50,11 @@ fn animate(canvas: HTMLCanvasElement) {
     last_frame = now
     surface = measure(canvas)
     if surface != painter.surface { painter = Painter(pen, surface) }
-    paint(painter)
+    paint(painter, now / 1000.0)
   }
 }
 
-fn paint(painter: Painter) {
+fn paint(painter: Painter, seconds: F64) {
   round = game.round else return
-  painter.paint(round.sky, round.thread.stitches, scene.of_round(round))
+  painter.paint(round.sky, round.thread.stitches, scene.of_round(round), seconds)
 }

@@ -6,7 +6,7 @@ import ./geometry { Point }
 const pitch = 12
 
 // A thread has reached a bank once it's this close, which is a little short of any end bird.
-const landing = 110
+const landing = 90
 
 pub type Thread { pub readonly stitches: List<Point> }
 

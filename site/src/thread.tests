@@ -33,7 +33,7 @@ test "a thread has no gaps" (taps: [(u8, u8)]) {
   }
 }
 
-expect tapped([at(110, 0), at(1300, 0)]).reaches_across()
+expect tapped([at(90, 0), at(1320, 0)]).reaches_across()
 expect tapped([at(1500, 0), at(-50, 0)]).reaches_across()
-expect not tapped([at(111, 0), at(1400, 0)]).reaches_across()
-expect not tapped([at(0, 0), at(1280, 0)]).reaches_across()
+expect not tapped([at(91, 0), at(1400, 0)]).reaches_across()
+expect not tapped([at(0, 0), at(1309, 0)]).reaches_across()

@@ -68,3 +68,16 @@ test "fewer than one blind guess in a hundred wins" {
 
   expect wins < 6
 }
+
+test "someone who taps from bird to bird is judged only when they've got far enough to win" {
+  for path in paths(each(20, 50, 80), 20) {
+    for birds in [path, path.reversed()] {
+      var thread = Thread()
+      for bird in birds {
+        if not thread.reaches_across() { thread.begin_stroke(bird) }
+      }
+
+      expect thread.reaches_across() and judge(thread.stitches, path).outcome == :found
+    }
+  }
+}

@@ -55,6 +55,11 @@ fn paint_night(pen: Pen, surface: Surface) {
   pen.fill_rect(0, 0, surface.width, surface.height)
 
   surface.use_sky_units(pen)
+  pen.fill_style = deep_blue.css(0.035)
+  for veil in 0..8 {
+    paint_veil(pen, 96.0 - 11.0 * F64(veil), F64(veil) * 0.36, 2000)
+  }
+
   for i in 0..60 {
     (x, y) = (between(100.0, width - 100.0, edit rng), between(-300.0, length + 300.0, edit rng))
     glow(pen, x, y, between(180.0, 420.0, edit rng), dust_colors[i % 3], 0.085)
@@ -75,7 +80,7 @@ fn paint_moonlight(pen: Pen, surface: Surface) {
   for veil in 0..22 {
     pen.fill_style =
       "rgb({64 + 6 * veil} {80 + 6 * veil} {196 + 2 * veil} / {0.07 + 0.008 * F64(veil)})"
-    paint_veil(pen, 96.0 - 4.0 * F64(veil), F64(veil) * 0.13)
+    paint_veil(pen, 96.0 - 4.0 * F64(veil), F64(veil) * 0.13, beyond)
   }
 
   for i in 0..48 {
@@ -93,12 +98,14 @@ fn paint_moonlight(pen: Pen, surface: Surface) {
   fade_out(pen, length - 10.0, 1.0)
 }
 
-// A veil runs the length of the river, and laps about `margin` onto each bank.
-fn paint_veil(pen: Pen, margin: F64, phase: F64) {
+// A veil runs `overrun` past each end of the flock, and laps about `margin` onto each bank.
+fn paint_veil(pen: Pen, margin: F64, phase: F64, overrun: Int) {
   pen.begin_path()
-  for y in -beyond..=river_length + beyond by 10 { pen.line_to(-margin - ripple(F64(y), phase), y) }
+  for y in -overrun..=river_length + overrun by 10 {
+    pen.line_to(-margin - ripple(F64(y), phase), y)
+  }
 
-  for y in -beyond..=river_length + beyond by 10 {
+  for y in -overrun..=river_length + overrun by 10 {
     pen.line_to(width + margin + ripple(F64(y) + 90.0, phase), river_length - y)
   }
 

@@ -3,11 +3,13 @@ import browser
 
 import ../flock { Bird }
 import ../geometry { Point }
-import ../scene { Scene }
+import ../scene { Scene, ramp }
 import ../sky { Sky }
 import ./backdrop { Backdrop }
 import ./brush { Pen, Surface, red }
+import ./lovers
 import ./magpie { Magpie }
+import ./revealed { paint_bridge_light, paint_revealed_birds }
 
 pub type Painter { pen: Pen, pub readonly surface: Surface, backdrop: Backdrop, magpie: Magpie }
 
@@ -16,11 +18,22 @@ pub fn Painter.new(pen: Pen, surface: Surface) -> Painter {
   Painter { pen, surface, backdrop: Backdrop(surface), magpie: Magpie() }
 }
 
-pub fn Painter.paint(self, sky: Sky, stitches: [Point], scene: Scene) {
+// `seconds` is a clock that only moves wings and makes stars twinkle.
+pub fn Painter.paint(self, sky: Sky, stitches: [Point], scene: Scene, seconds: F64) {
   @backdrop.paint(@pen, scene.moonlight)
   @surface.use_sky_units(@pen)
-  @paint_flock(sky.birds, scene.flock_opacity)
+  if scene.reveal is some(ending) {
+    @pen.global_alpha = scene.flock_opacity
+    paint_bridge_light(@pen, sky.path(), ending.lit)
+    paint_revealed_birds(@pen, @magpie, sky, ending, seconds)
+    @pen.global_alpha = 1.0 - ramp(ending.crossed, 0.0, 0.3)
+  } else {
+    @paint_flock(sky.birds, scene.flock_opacity)
+  }
+
   paint_thread(@pen, stitches)
+  @pen.global_alpha = 1
+  lovers.paint(@pen, @surface, sky.path(), scene.reveal, seconds)
 }
 
 // This isn't told which birds are the bridge, so it can't paint them any differently.

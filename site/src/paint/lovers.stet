@@ -1,0 +1,85 @@
+// The two stars: Vega, who is the Weaver Girl, and Altair, who is the Cowherd.
+import browser
+import math { tau }
+
+import ../geometry { Point }
+import ../route
+import ../scene { Reveal, ramp }
+import ./brush { Color, Pen, Surface, dot, glow, gold, white }
+
+const weaver_blue = Color { red: 90, green: 170, blue: 255 }
+const cowherd_amber = Color { red: 255, green: 130, blue: 70 }
+const rose = Color { red: 255, green: 150, blue: 200 }
+
+pub fn paint(pen: Pen, surface: Surface, path: [Point], ending: Reveal?, seconds: F64) {
+  crossed = ending?.crossed else 0.0
+  (weaver, cowherd) = route.places(path, crossed)
+  together = ending?.seconds_together else 0.0
+  if together > 0.0 { paint_meeting(pen, weaver.toward(cowherd, 0.5), together) }
+
+  // Both halos go down first, so that neither star dims the other when they meet.
+  size = 1.0 + 0.6 * ramp(crossed, 0.0, 0.3)
+  glow(pen, F64(weaver.x), F64(weaver.y), 62.0 * size, weaver_blue, 0.95)
+  glow(pen, F64(cowherd.x), F64(cowherd.y), 62.0 * size, cowherd_amber, 0.9)
+  paint_star(pen, weaver, size * (1.0 + 0.1 * (seconds * 2.1).sin()))
+  paint_star(pen, cowherd, size * (1.0 + 0.1 * (seconds * 1.7).cos()))
+
+  pen.global_alpha = 1.0 - ramp(crossed, 0.0, 0.05)
+  paint_name(pen, surface, route.weaver_home, "Weaver Girl")
+  paint_name(pen, surface, route.cowherd_home, "Cowherd")
+  pen.global_alpha = 1
+}
+
+fn paint_star(pen: Pen, at: Point, size: F64) {
+  pen.fill_style = white.css(1.0)
+  sparkle(pen, F64(at.x), F64(at.y), 30.0 * size)
+  dot(pen, F64(at.x), F64(at.y), 6.0 * size)
+}
+
+// A star with four points.
+fn sparkle(pen: Pen, x: F64, y: F64, radius: F64) {
+  pen.begin_path()
+  pen.move_to(x, y - radius)
+  for (dx, dy) in [(radius, 0.0), (0.0, radius), (-radius, 0.0), (0.0, -radius)] {
+    pen.quadratic_curve_to(x, y, x + dx, y + dy)
+  }
+
+  pen.fill()
+}
+
+// A bloom of light, and sparks that burst from it and then circle it slowly.
+fn paint_meeting(pen: Pen, at: Point, seconds: F64) {
+  (x, y) = (F64(at.x), F64(at.y))
+  spread = 1.0 - (-2.2 * seconds).exp()
+  glow(pen, x, y, 330.0 * spread, rose, 0.4 + 0.5 * (-seconds).exp())
+
+  // The sparks are placed like a sunflower's seeds, which spreads them evenly.
+  for i in 0..70 {
+    angle = F64(i) * tau * 0.382 + 0.05 * seconds
+    distance = 36.0 * F64(i + 4).sqrt() * spread
+    shimmer = 0.65 + 0.35 * (seconds * 2.5 + F64(i * i)).sin()
+    pen.fill_style = [gold, white, rose][i % 3].css(shimmer * (1.0 - F64(i) / 80.0))
+    sparkle(pen, x + distance * angle.cos(), y + distance * angle.sin(), F64(7 + 3 * (i % 4)))
+  }
+}
+
+// Names are written in the window's units, so that they stay upright and legible on a phone.
+fn paint_name(pen: Pen, surface: Surface, star: Point, name: Str) {
+  (x, y) = surface.frame.to_window(star)
+  clearance = 10.0 + 36.0 * surface.frame.scale
+  surface.use_window_units(pen)
+  pen.font = "italic 14px Georgia, serif"
+  pen.fill_style = "#dfe3ff"
+  pen.text_align = :center
+  pen.text_baseline = :middle
+  half_width = pen.measure_text(name).width / 2.0
+  if surface.frame.is_upright {
+    pen.fill_text(name, x + clearance + half_width, y)
+  } else {
+    pen.fill_text(
+      name,
+      max(half_width + 4.0, min(x, surface.width - half_width - 4.0)),
+      y + clearance,
+    )
+  }
+}
