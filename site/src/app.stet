@@ -1,6 +1,7 @@
 import ./game
 import ./play_screen { Prompt, StatusBar }
 import ./sky_canvas { SkyCanvas }
+import ./title_screen { Invitation, Story }
 
 view Page() {
   <main class="dark">
@@ -10,7 +11,8 @@ view Page() {
       <StatusBar night={game.night} round={round}/>
       <Prompt night={game.night} round={round}/>
     } else {
-      <footer><button class="primary" on.click={game.next_sky()}>"Begin"</button></footer>
+      <Story/>
+      <Invitation/>
     }
   </main>
 }

@@ -1,12 +1,18 @@
 // The state of the game, and everything that the player can do to it.
 import router
 
+import ./demo { Demo }
 import ./geometry { Point }
 import ./night { Night, NightNumber }
-import ./round { Round }
+import ./round { Pace, Round }
+import ./saved
 
 pub var night = Night(invited_night() else random_night())
 pub var round: Round? = none
+pub var demo = Demo(0)
+
+// A night keeps the pace that it began with, even if another tab changes the setting.
+pub var pace = Pace.look
 
 // The finger or mouse that's tracing. Any other is ignored, so a resting palm does no harm.
 var pointer: Int? = none
@@ -17,12 +23,13 @@ fn invited_night() -> NightNumber? { NightNumber.of(try (try router.query("night
 fn random_night() -> NightNumber { Random.below(1_000_000) }
 
 pub fn next_sky() {
+  if @night.attempts.is_empty() { @pace = saved.pace }
   @pointer = none
-  @round = @night.deal().map(sky => Round(sky, :look))
+  @round = Round(@night.deal() else return, @pace)
 }
 
 pub fn advance(milliseconds: u16) {
-  if edit @round is some(round) { round.advance(milliseconds) }
+  if edit @round is some(round) { round.advance(milliseconds) } else { @demo.advance(milliseconds) }
 }
 
 pub fn press(id: Int, at: Point) {

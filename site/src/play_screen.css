@@ -55,7 +55,16 @@
 
 @media (max-width: 40rem) {
   .status-bar { height: 3rem; }
-  .prompt { flex-direction: column; justify-content: start; gap: 0.4rem; height: 6.4rem; text-align: center; }
+
+  .prompt {
+    flex-direction: column;
+    justify-content: start;
+    gap: 0.4rem;
+    height: 6.6rem;
+    padding-top: 0.25rem;
+    text-align: center;
+  }
+
   .prompt strong { font-size: 1.15rem; }
   .prompt span { font-size: 0.85rem; }
 }

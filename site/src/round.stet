@@ -1,4 +1,6 @@
 // One sky, from the wait for the moon to the verdict. Times are in milliseconds.
+import json { Json }
+
 import ./geometry { Point }
 import ./sky { Sky }
 import ./thread { Thread }
@@ -11,6 +13,8 @@ pub table Pace | label: Str | seconds: Int {
   look         | "Look"     | 6
   gaze         | "Gaze"     | 12
 }
+
+pub Pace is Json
 
 pub fn Pace.milliseconds(self) -> Int { @seconds * 1000 }
 

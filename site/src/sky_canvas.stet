@@ -55,6 +55,6 @@ fn animate(canvas: HTMLCanvasElement) {
 }
 
 fn paint(painter: Painter, seconds: F64) {
-  round = game.round else return
+  round = game.round else game.demo.round
   painter.paint(round.sky, round.thread.stitches, scene.of_round(round), seconds)
 }

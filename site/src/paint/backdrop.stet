@@ -55,7 +55,7 @@ fn paint_night(pen: Pen, surface: Surface) {
   pen.fill_rect(0, 0, surface.width, surface.height)
 
   surface.use_sky_units(pen)
-  pen.fill_style = deep_blue.css(0.035)
+  pen.fill_style = deep_blue.css(0.055)
   for veil in 0..8 {
     paint_veil(pen, 96.0 - 11.0 * F64(veil), F64(veil) * 0.36, 2000)
   }

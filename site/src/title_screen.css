@@ -1,0 +1,43 @@
+.story { padding-block: clamp(0.75rem, 3.5vh, 2rem) 1.25rem; text-align: center; }
+
+h1 {
+  margin: 0;
+  font: clamp(1.6rem, min(7vw, 6vh), 3.2rem) / 1.15 var(--font-heading);
+  letter-spacing: 0.01em;
+  text-shadow: 0 0 1.5rem #8d9bffaa;
+}
+
+.story p { max-width: 46rem; margin: 0.5rem auto 0; color: var(--mist); text-wrap: balance; }
+.story strong { color: var(--gold); font-weight: inherit; }
+
+.invitation {
+  display: flex;
+  flex-wrap: wrap;
+  align-items: center;
+  justify-content: center;
+  gap: 0.75rem 1.5rem;
+  padding-block: 1.25rem clamp(0.75rem, 3.5vh, 2rem);
+}
+
+.invitation > .primary { min-width: 11rem; min-height: 3rem; font-size: 1.1rem; }
+
+.paces {
+  display: flex;
+  align-items: center;
+  padding-left: 0.8rem;
+  border: 1px solid #b9c1ee55;
+  border-radius: 2rem;
+  background: #141a48aa;
+  color: var(--mist);
+}
+
+.paces :global(svg) { margin-right: 0.3rem; }
+.paces button { border: 0; padding-inline: 0.8rem; background: none; box-shadow: none; color: var(--mist); }
+.paces button:hover { color: white; }
+.paces button[aria-pressed="true"] { background: #dfe3ff; color: var(--night); }
+.paces small { color: inherit; opacity: 0.8; }
+
+@media (max-width: 40rem), (max-height: 30rem) {
+  .story, .invitation { padding-block: 0.6rem; }
+  .story p { font-size: 0.875rem; line-height: 1.35; }
+}

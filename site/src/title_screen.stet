@@ -1,0 +1,35 @@
+// The story above the demo, and the way in below it.
+import icons { Icon }
+
+import ./game
+import ./round { Pace }
+import ./saved
+
+pub view Story() {
+  <header class="story">
+    <h1>"Find the Magpie Bridge"</h1>
+    <p>
+      "Once a year, magpies bridge the river of stars so that two lovers can meet. "
+      <strong>"One winding chain of these birds lines up head to tail."</strong>
+      " Spot it while the moon is out, and trace it from bank to bank."
+    </p>
+  </header>
+}
+
+pub view Invitation() {
+  <footer class="invitation">
+    <PacePicker/>
+    <button class="primary" autofocus on.click={game.next_sky()}>"Begin"</button>
+  </footer>
+}
+
+pub view PacePicker() {
+  <div class="paces" role="group" aria-label="How long the moon stays out">
+    <Icon name={icons.moon}/>
+    for pace in Pace.all {
+      <button aria-pressed={pace == saved.pace} on.click={saved.choose_pace(pace)}>
+        "{pace.label} " <small>"{pace.seconds} s"</small>
+      </button>
+    }
+  </div>
+}

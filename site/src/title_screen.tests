@@ -1,0 +1,26 @@
+import test_tabs { wait }
+
+import ./player { click_and_wait_for_moon, headline, lanterns, open_game, sky_after, trace_through }
+
+with test_tabs
+
+test "the chosen pace is remembered, and sets the length of the look" {
+  tab = open_game()
+  expect tab.attribute("Look 6 s", "aria-pressed") == "true"
+  tab.click("Glance 3 s")
+  tab.reload()
+  expect tab.attribute("Look 6 s", "aria-pressed") == "false"
+  tab.click("Begin")
+  wait(3800ms)
+  expect headline(tab) == "Trace the bridge from bank to bank."
+  wait(1s)
+  expect headline(tab) == "The moon has gone."
+}
+
+test "drawing over the demo doesn't touch the game" {
+  tab = open_game()
+  wait(400ms)
+  trace_through(tab, sky_after([]).path()[..3])
+  click_and_wait_for_moon(tab, "Begin")
+  expect tab.is_visible("I can’t find it") and lanterns(tab) == 3
+}
