@@ -1,3 +1,5 @@
+// Find the Magpie Bridge. README.md says how the files fit together.
+import ./dawn_screen { Dawn }
 import ./game
 import ./play_screen { Prompt, StatusBar }
 import ./sky_canvas { SkyCanvas }
@@ -5,14 +7,17 @@ import ./title_screen { Invitation, Story }
 
 view Page() {
   <main class="dark">
-    <SkyCanvas/>
-    <div id="stage"></div>
-    if game.round is some(round) {
-      <StatusBar night={game.night} round={round}/>
-      <Prompt night={game.night} round={round}/>
-    } else {
-      <Story/>
-      <Invitation/>
+    if game.screen is not :dawn(_) { <SkyCanvas/> }
+    match game.screen {
+      :title(_) => {
+        <Story/>
+        <Invitation/>
+      }
+      :playing(round) => {
+        <StatusBar night={game.night} round={round}/>
+        <Prompt night={game.night} round={round}/>
+      }
+      :dawn(pace) => <Dawn night={game.night} pace={pace}/>
     }
   </main>
 }

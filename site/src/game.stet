@@ -7,12 +7,10 @@ import ./night { Night, NightNumber }
 import ./round { Pace, Round }
 import ./saved
 
-pub var night = Night(invited_night() else random_night())
-pub var round: Round? = none
-pub var demo = Demo(0)
+pub type Screen = title(Demo) | playing(Round) | dawn(Pace)
 
-// A night keeps the pace that it began with, even if another tab changes the setting.
-pub var pace = Pace.look
+pub var screen = Screen.title(Demo(0))
+pub var night = Night(invited_night() else random_night())
 
 // The finger or mouse that's tracing. Any other is ignored, so a resting palm does no harm.
 var pointer: Int? = none
@@ -23,26 +21,35 @@ fn invited_night() -> NightNumber? { NightNumber.of(try (try router.query("night
 fn random_night() -> NightNumber { Random.below(1_000_000) }
 
 pub fn next_sky() {
-  if @night.attempts.is_empty() { @pace = saved.pace }
+  // A night keeps the pace that it began with, even if another tab changes the setting.
+  pace = if @screen is :playing(round) { round.pace } else { saved.pace }
+  @screen = if @night.deal() is some(sky) { :playing(Round(sky, pace)) } else { :dawn(pace) }
   @pointer = none
-  @round = Round(@night.deal() else return, @pace)
+}
+
+pub fn another_night() {
+  // Without this, a reload would go back to the night that the player was invited to.
+  if invited_night() is not none { router.replace("/") }
+  @night = Night(random_night())
+  next_sky()
 }
 
 pub fn advance(milliseconds: u16) {
-  if edit @round is some(round) { round.advance(milliseconds) } else { @demo.advance(milliseconds) }
+  if edit @screen is :title(demo) { demo.advance(milliseconds) }
+  if edit @screen is :playing(round) { round.advance(milliseconds) }
 }
 
 pub fn press(id: Int, at: Point) {
   if (@pointer else id) != id { return }
   @pointer = id
-  if edit @round is some(round) { round.begin_stroke(at) }
+  if edit @screen is :playing(round) { round.begin_stroke(at) }
 }
 
 pub fn drag(id: Int, to: Point) {
   if @pointer != id { return }
 
   // A pointer that was already down when the moon came out begins its stroke here.
-  if edit @round is some(round) {
+  if edit @screen is :playing(round) {
     if round.thread.is_empty() { round.begin_stroke(to) } else { round.draw_to(to) }
   }
 }
@@ -50,7 +57,7 @@ pub fn drag(id: Int, to: Point) {
 pub fn release(id: Int) {
   if @pointer != id { return }
   @pointer = none
-  if @round?.thread.reaches_across() == true { end_round() }
+  if @screen is :playing(round) and round.thread.reaches_across() { end_round() }
 }
 
 // The browser took the pointer away, so the thread is kept but isn't judged.
@@ -59,12 +66,13 @@ pub fn interrupt(id: Int) {
 }
 
 pub fn clear_thread() {
-  if edit @round is some(round) { round.clear_thread() }
+  if edit @screen is :playing(round) { round.clear_thread() }
 }
 
 pub fn end_round() {
-  if edit @round is some(round) {
+  if edit @screen is :playing(round) {
     verdict = round.end() else return
     @night.record(verdict, round.sky.path())
+    if verdict.outcome == :found { saved.record_find(round.pace, round.sky.bend) }
   }
 }

@@ -77,3 +77,18 @@ pub fn colors_at(tab: BrowserTab, points: [Point]) -> List<test_tabs.TestColor> 
 pub fn headline(tab: BrowserTab) -> Text { tab.texts(css(".prompt strong")).join("") }
 pub fn detail(tab: BrowserTab) -> Text { tab.texts(css(".prompt span")).join("") }
 pub fn lanterns(tab: BrowserTab) -> Int { tab.count(css(".lantern.lit")) }
+
+// Plays on from a first sky that's in moonlight, until the dawn.
+pub fn play_night(tab: BrowserTab, finds: [Bool]) {
+  for i, is_found in finds {
+    if is_found {
+      trace_through(tab, sky_after(finds[..i]).path())
+    } else {
+      tab.click("I can’t find it")
+    }
+
+    wait(1200ms)
+    tab.click(css(".prompt button"))
+    wait(1600ms)
+  }
+}

@@ -21,6 +21,7 @@ pub view SkyCanvas() {
     on.pointerup={game.release(event.id)}
     on.pointercancel={game.interrupt(event.id)}
   ></canvas>
+  <div id="stage"></div>
 }
 
 fn place_of(event: PointerEvent) -> Point { current_frame().to_sky(event.x, event.y) }
@@ -55,6 +56,11 @@ fn animate(canvas: HTMLCanvasElement) {
 }
 
 fn paint(painter: Painter, seconds: F64) {
-  round = game.round else game.demo.round
+  round = match game.screen {
+    :title(demo) => demo.round
+    :playing(played) => played
+    :dawn(_) => return
+  }
+
   painter.paint(round.sky, round.thread.stitches, scene.of_round(round), seconds)
 }

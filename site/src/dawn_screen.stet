@@ -1,0 +1,83 @@
+// The end of a night, which shows where the player's eye stopped joining the birds.
+import browser
+import widgets/toasts
+
+import ./game
+import ./night { Attempt, Night, bend_count }
+import ./round { Pace }
+import ./saved
+import ./title_screen { PacePicker }
+
+pub view Dawn(night: Night, pace: Pace) {
+  <section class="dawn">
+    <hgroup>
+      <p class="eyebrow">"Dawn"</p>
+      <h1 tabindex="-1" autofocus>{headline(night)}</h1>
+      <p id="summary">{summary(night, pace)}</p>
+    </hgroup>
+    <ol aria-label="Tonight’s bridges">
+      for i, attempt in night.attempts key i { <Keepsake attempt={attempt}/> }
+    </ol>
+    if saved.best_at(pace) is some(best) {
+      <p id="best">"Your best with a {pace.seconds}-second look is {best}°."</p>
+    }
+    <div class="again">
+      <PacePicker/>
+      <div class="buttons">
+        <button on.click={await share(night.number)}>"Share these skies"</button>
+        <button class="primary" on.click={game.another_night()}>"Another night"</button>
+      </div>
+    </div>
+    <p class="aside">
+      "Your brain links small edges that line up, before you know that you’re looking. In 1993, "
+      "Field, Hayes and Hess hid paths much like these, and people could still pick out some that "
+      "bent by 60° at every step."
+    </p>
+    <toasts.ToastList/>
+  </section>
+}
+
+fn headline(night: Night) -> Text {
+  match night.sharpest_found() {
+    none => "The stars didn’t meet tonight"
+    some(_) if night.bridges_found == bend_count => "Your eye joined every bend"
+    some(bend) => "Your eye joined bends up to {bend}°"
+  }
+}
+
+fn summary(night: Night, pace: Pace) -> Text {
+  last = night.attempts.last() else return ""
+  if night.bridges_found == 0 {
+    hint = "Find three or four birds in a row near a bank, and follow where they point."
+    return if pace == :gaze { hint } else { "{hint} A longer look helps too." }
+  }
+
+  tally = "You found {night.bridges_found} of {night.attempts.size} bridges"
+  if last.is_found() {
+    "{tally}, right up to {last.bend}°."
+  } else {
+    "{tally}, and lost the thread at {last.bend}°."
+  }
+}
+
+// A small drawing of one of the night's bridges.
+view Keepsake(attempt: Attempt) {
+  <li class.found={attempt.is_found()}>
+    <svg viewBox="-80 -30 1560 900" aria-hidden="true">
+      <polyline points={attempt.path.map(at => "{at.x},{at.y}").join(" ")}/>
+      for i, at in attempt.path key i { <circle cx={at.x} cy={at.y} r="21"/> }
+    </svg>
+    <p>
+      <b>"{attempt.bend}°"</b> if attempt.is_found() { " found" } else { " missed" }
+    </p>
+  </li>
+}
+
+fn share(number: Int) {
+  link = "{window.location.origin}{window.location.pathname}?night={number}"
+  if await Clipboard.write(link) {
+    toasts.show("Link copied. It begins the same night for a friend.", kind: :success)
+  } else {
+    toasts.show("This browser wouldn’t copy the link, so here it is: {link}", duration: 0s)
+  }
+}

@@ -1,0 +1,61 @@
+import test_tabs { css, wait }
+
+import ./player {
+  click_and_wait_for_moon, detail, lanterns, open_game, play_night, sky_after, start_game,
+}
+
+with test_tabs
+
+test "the dawn shows each bridge of the night, and where the eye stopped" {
+  set_time_limit(120s)
+  tab = start_game()
+  finds = [true, false, true, false, false]
+  play_night(tab, finds)
+  expect tab.texts(css("h1")) == ["Your eye joined bends up to 30°"]
+  expect tab.texts(css("#summary")) == ["You found 2 of 5 bridges, and lost the thread at 40°."]
+  expect tab.texts(css("#best")) == ["Your best with a 6-second look is 30°."]
+  expect tab.texts(css("li"))
+    == ["20° found", "30° missed", "30° found", "40° missed", "40° missed"]
+  third = sky_after(finds[..2]).path().map(at => "{at.x},{at.y}").join(" ")
+  expect tab.attribute(css("li:nth-child(3) polyline"), "points") == third
+
+  tab.resize(360, 640)
+  expect not tab.overflows_horizontally(css(".dawn"))
+}
+
+test "seven bridges in a row is a perfect night" {
+  set_time_limit(120s)
+  tab = start_game()
+  play_night(tab, [true; 7])
+  expect tab.texts(css("h1")) == ["Your eye joined every bend"]
+  expect tab.texts(css("#summary")) == ["You found 7 of 7 bridges, right up to 80°."]
+}
+
+test "a night with no finds gets a hint, can be shared, and leads to a fresh one" {
+  set_time_limit(120s)
+  tab = start_game()
+  play_night(tab, [false; 3])
+  expect tab.texts(css("h1")) == ["The stars didn’t meet tonight"] and tab.count(css("#best")) == 0
+  expect tab.has_text(css("#summary"), "A longer look helps too.")
+  tab.click("Share these skies")
+  expect tab.copied()?.ends_with("/?night=7") == true
+
+  tab.click("Another night")
+  wait(400ms)
+  expect detail(tab) == "This bridge bends about 20° at every bird." and lanterns(tab) == 3
+  expect tab.address() == "/"
+}
+
+test "a worse night leaves the best alone, and each pace has its own" {
+  set_time_limit(120s)
+  (pace, expected) = each(
+    ("Look 6 s", "Your best with a 6-second look is 60°."),
+    ("Gaze 12 s", "Your best with a 12-second look is 20°."),
+  )
+  tab = open_game()
+  tab.store(:local, "magpie-bridge.bests", `{"bends":{"look":60}}`)
+  tab.click(pace)
+  click_and_wait_for_moon(tab, "Begin")
+  play_night(tab, [true, false, false, false])
+  expect tab.texts(css("#best")) == [expected]
+}
