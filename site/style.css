@@ -24,6 +24,7 @@ main > canvas {
   inset: 0;
   width: 100%;
   height: 100%;
+  outline: none;
   cursor: crosshair;
   touch-action: none;
 }

@@ -3,6 +3,7 @@ import router
 
 import ./demo { Demo }
 import ./geometry { Point }
+import ./needle { first_place, moved }
 import ./night { Night, NightNumber }
 import ./round { Pace, Round }
 import ./saved
@@ -11,6 +12,11 @@ pub type Screen = title(Demo) | playing(Round) | dawn(Pace)
 
 pub var screen = Screen.title(Demo(0))
 pub var night = Night(invited_night() else random_night())
+
+// This is none until a key is used, and again once a pointer is.
+pub var needle: Point? = none
+
+pub live can_trace = @screen is :playing(round) and round.can_trace()
 
 // The finger or mouse that's tracing. Any other is ignored, so a resting palm does no harm.
 var pointer: Int? = none
@@ -25,6 +31,7 @@ pub fn next_sky() {
   pace = if @screen is :playing(round) { round.pace } else { saved.pace }
   @screen = if @night.deal() is some(sky) { :playing(Round(sky, pace)) } else { :dawn(pace) }
   @pointer = none
+  if @needle is not none { @needle = first_place }
 }
 
 pub fn another_night() {
@@ -42,6 +49,7 @@ pub fn advance(milliseconds: u16) {
 pub fn press(id: Int, at: Point) {
   if (@pointer else id) != id { return }
   @pointer = id
+  @needle = none
   if edit @screen is :playing(round) { round.begin_stroke(at) }
 }
 
@@ -57,12 +65,27 @@ pub fn drag(id: Int, to: Point) {
 pub fn release(id: Int) {
   if @pointer != id { return }
   @pointer = none
-  if @screen is :playing(round) and round.thread.reaches_across() { end_round() }
+  end_if_across()
 }
 
 // The browser took the pointer away, so the thread is kept but isn't judged.
 pub fn interrupt(id: Int) {
   if @pointer == id { @pointer = none }
+}
+
+pub fn move_needle(right: Int, down: Int, is_upright: Bool) {
+  @needle = moved(@needle else first_place, right, down, is_upright)
+}
+
+// This does what a tap at the needle would. If the needle isn't showing, it just appears.
+pub fn tie_at_needle() {
+  if @needle is some(at) and edit @screen is :playing(round) { round.begin_stroke(at) }
+  @needle = @needle else first_place
+  end_if_across()
+}
+
+fn end_if_across() {
+  if @screen is :playing(round) and round.thread.reaches_across() { end_round() }
 }
 
 pub fn clear_thread() {

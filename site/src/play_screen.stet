@@ -51,7 +51,7 @@ pub view Prompt(night: Night, round: Round) {
       if round.can_trace() and round.thread.is_empty() {
         <button on.click={game.end_round()}>"I can’t find it"</button>
       } else if round.can_trace() {
-        <button on.click={game.clear_thread()}>"Start over"</button>
+        <button on.click={start_over()}>"Start over"</button>
         <button class="primary" on.click={game.end_round()}>"Cross here"</button>
       } else if round.stage is :ended(_) and round.stage_time >= pause_after_verdict {
         <button class="primary" autofocus on.click={game.next_sky()}>
@@ -64,6 +64,12 @@ pub view Prompt(night: Night, round: Round) {
       }
     </div>
   </footer>
+}
+
+// The button goes with the thread, so the keys are handed back to the sky.
+fn start_over() {
+  game.clear_thread()
+  Window.focus("sky")
 }
 
 // A headline, and a line to go under it.

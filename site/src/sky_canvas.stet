@@ -1,4 +1,4 @@
-// The canvas behind the whole page, with its frame loop and its pointer.
+// The canvas behind the whole page, with its frame loop, its pointer and its keys.
 import browser
 
 import ./frame { Box, Frame }
@@ -13,8 +13,12 @@ const longest_frame = 250
 
 pub view SkyCanvas() {
   <canvas
-    role="img"
-    aria-label="A flock of magpies over a river of stars"
+    id="sky"
+    role="application"
+    aria-label="A flock of magpies. The arrow keys move a needle, and Space ties the thread to it."
+    tabindex={if game.can_trace { 0 } else { -1 }}
+    autofocus={game.can_trace}
+    on.keydown={hear_key(event)}
     on.mount={await animate(element)}
     on.pointerdown={if event.button == 0 { game.press(event.id, place_of(event)) }}
     on.pointermove={game.drag(event.id, place_of(event))}
@@ -22,6 +26,21 @@ pub view SkyCanvas() {
     on.pointercancel={game.interrupt(event.id)}
   ></canvas>
   <div id="stage"></div>
+}
+
+fn hear_key(event: KeyEvent) {
+  if not game.can_trace or event.alt or event.ctrl or event.meta { return }
+  is_upright = current_frame().is_upright
+  match event.key {
+    "ArrowLeft" => game.move_needle(-1, 0, is_upright)
+    "ArrowRight" => game.move_needle(1, 0, is_upright)
+    "ArrowUp" => game.move_needle(0, -1, is_upright)
+    "ArrowDown" => game.move_needle(0, 1, is_upright)
+    " " => game.tie_at_needle()
+    else => return
+  }
+
+  event.prevent_default()
 }
 
 fn place_of(event: PointerEvent) -> Point { current_frame().to_sky(event.x, event.y) }
@@ -63,4 +82,5 @@ fn paint(painter: Painter, seconds: F64) {
   }
 
   painter.paint(round.sky, round.thread.stitches, scene.of_round(round), seconds)
+  if game.can_trace and game.needle is some(needle) { painter.paint_needle(needle) }
 }

@@ -16,9 +16,10 @@ h1 {
   align-items: center;
   justify-content: center;
   gap: 0.75rem 1.5rem;
-  padding-block: 1.25rem clamp(0.75rem, 3.5vh, 2rem);
+  padding-block: 1.25rem 1rem;
 }
 
+.invitation p { flex-basis: 100%; margin: 0; color: var(--mist); font-size: 0.85rem; text-align: center; }
 .invitation > .primary { min-width: 11rem; min-height: 3rem; font-size: 1.1rem; }
 
 .paces {
@@ -39,5 +40,6 @@ h1 {
 
 @media (max-width: 40rem), (max-height: 30rem) {
   .story, .invitation { padding-block: 0.6rem; }
+  .invitation p { display: none; }
   .story p { font-size: 0.875rem; line-height: 1.35; }
 }

@@ -1,5 +1,6 @@
 // Paints the whole picture, from the back to the front.
 import browser
+import math { tau }
 
 import ../flock { Bird }
 import ../geometry { Point }
@@ -34,6 +35,14 @@ pub fn Painter.paint(self, sky: Sky, stitches: [Point], scene: Scene, seconds: F
   paint_thread(@pen, stitches)
   @pen.global_alpha = 1
   lovers.paint(@pen, @surface, sky.path(), scene.reveal, seconds)
+}
+
+pub fn Painter.paint_needle(self, at: Point) {
+  @surface.use_sky_units(@pen)
+  @pen.begin_path()
+  @pen.arc(at.x, at.y, 22, 0, tau)
+  brush.stroke(@pen, 9.0, "white")
+  brush.stroke(@pen, 5.0, red.css(1.0))
 }
 
 // This isn't told which birds are the bridge, so it can't paint them any differently.

@@ -1,0 +1,49 @@
+import test_tabs { BrowserTab, wait }
+
+import ./player { canvas, colors_at, headline, open_game, sky_after }
+
+with test_tabs
+
+// Presses the arrow keys until the needle is as near to `to` as it can be, and returns its place.
+fn steer(tab: BrowserTab, from: Point, to: Point) -> Point {
+  (right, down) = ((to.x - from.x + 17).floor_div(35), (to.y - from.y + 17).floor_div(35))
+  for _ in 0..right.abs() {
+    tab.press(if right > 0 { "right" } else { "left" })
+  }
+
+  for _ in 0..down.abs() {
+    tab.press(if down > 0 { "down" } else { "up" })
+  }
+
+  Point { x: from.x + 35 * right, y: from.y + 35 * down }
+}
+
+test "a sky can be played with the keyboard alone" {
+  set_time_limit(120s)
+  tab = open_game()
+  tab.press("enter")
+  wait(2s)
+  var needle = steer(tab, Point { x: 35, y: 420 }, Point { x: 700, y: 35 })
+  tab.press("space")
+  wait(200ms)
+  expect colors_at(tab, [needle, needle.moved(22.0, 0.0)])
+    .all(color => color.r > 220 and color.g < 130)
+
+  tab.press("tab")
+  expect tab.is_focused("Start over")
+  tab.press("space")
+  expect tab.is_focused(canvas()) and tab.is_visible("I can’t find it")
+
+  for bird in sky_after([]).path() {
+    if headline(tab).starts_with("The bridge") { break }
+    needle = steer(tab, needle, bird)
+    tab.press("space")
+  }
+
+  expect headline(tab) == "The bridge holds, and the stars meet."
+  wait(1200ms)
+  expect tab.is_focused("On to 30°")
+  tab.press("enter")
+  wait(2s)
+  expect tab.is_focused(canvas())
+}
