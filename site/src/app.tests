@@ -1,4 +1,4 @@
-import test_tabs { TestColor, css, role, wait }
+import test_tabs { BrowserTab, TestColor, css, role, wait }
 
 import ./geometry { Point }
 import ./player {
@@ -7,6 +7,7 @@ import ./player {
 }
 
 import ./route
+import ./sky { Sky }
 
 with test_tabs
 
@@ -168,4 +169,23 @@ test "after a miss, the bridge is shown and the stars stay apart" {
   wait(6s)
   expect colors_at(tab, [route.weaver_home, route.cowherd_home]).all(is_white)
   expect colors_at(tab, [path[8].toward(path[9], 0.5)]).all(is_golden)
+}
+
+test "the flock can be called back after a verdict, and still scatters from the next" {
+  tab = start_game()
+  tab.click("I can’t find it")
+  wait(6s)
+  expect not shows_others(tab, sky_after([]))
+  tab.click("Show the flock")
+  wait(200ms)
+  expect shows_others(tab, sky_after([])) and tab.is_visible("Hide the flock")
+  click_and_wait_for_moon(tab, "Try another at 20°")
+  tab.click("I can’t find it")
+  wait(6s)
+  expect not shows_others(tab, sky_after([false]))
+}
+
+fn shows_others(tab: BrowserTab, sky: Sky) -> Bool {
+  heads = sky.birds[sky.span..sky.span + 10].map(bird => bird.at.moved(18.0, F64(bird.heading)))
+  colors_at(tab, heads).any(color => color.b < 50)
 }

@@ -16,6 +16,8 @@ pub var night = Night(invited_night() else random_night())
 // This is none until a key is used, and again once a pointer is.
 pub var needle: Point? = none
 
+pub var is_flock_recalled = false
+
 pub live can_trace = @screen is :playing(round) and round.can_trace()
 
 // The finger or mouse that's tracing. Any other is ignored, so a resting palm does no harm.
@@ -31,6 +33,7 @@ pub fn next_sky() {
   pace = if @screen is :playing(round) { round.pace } else { saved.pace }
   @screen = if @night.deal() is some(sky) { :playing(Round(sky, pace)) } else { :dawn(pace) }
   @pointer = none
+  @is_flock_recalled = false
   if @needle is not none { @needle = first_place }
 }
 
@@ -87,6 +90,8 @@ pub fn tie_at_needle() {
 fn end_if_across() {
   if @screen is :playing(round) and round.thread.reaches_across() { end_round() }
 }
+
+pub fn toggle_flock() { @is_flock_recalled = not @is_flock_recalled }
 
 pub fn clear_thread() {
   if edit @screen is :playing(round) { round.clear_thread() }

@@ -54,6 +54,9 @@ pub view Prompt(night: Night, round: Round) {
         <button on.click={start_over()}>"Start over"</button>
         <button class="primary" on.click={game.end_round()}>"Cross here"</button>
       } else if round.stage is :ended(_) and round.stage_time >= pause_after_verdict {
+        <button on.click={game.toggle_flock()}>
+          if game.is_flock_recalled { "Hide the flock" } else { "Show the flock" }
+        </button>
         <button class="primary" autofocus on.click={game.next_sky()}>
           match night.next_bend() {
             none => "See the dawn"

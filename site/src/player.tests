@@ -88,7 +88,7 @@ pub fn play_night(tab: BrowserTab, finds: [Bool]) {
     }
 
     wait(1200ms)
-    tab.click(css(".prompt button"))
+    tab.click(css(".prompt .primary"))
     wait(1600ms)
   }
 }

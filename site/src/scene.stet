@@ -7,10 +7,17 @@ pub data Scene { moonlight: F64 = 0.0, flock_opacity: F64 = 0.0, reveal: Reveal?
 // After the verdict the bridge lights up, the other birds scatter, and the stars may cross.
 pub data Reveal { lit: F64, seconds_scattering: F64, crossed: F64, seconds_together: F64 }
 
-pub const stars_set_out = 1.4
+const stars_set_out = 1.4
 pub const stars_meet = 4.2
 
-pub fn of_round(round: Round) -> Scene {
+// The lit bridge with the flock back around it, for a player who wants to see what they missed.
+const flock_recalled = Scene {
+  moonlight: 1.0,
+  flock_opacity: 1.0,
+  reveal: Reveal { lit: 1.0, seconds_scattering: 0.0, crossed: 0.0, seconds_together: 0.0 },
+}
+
+pub fn of_round(round: Round, is_flock_recalled: Bool) -> Scene {
   // The look really is short. Before and after it, there's no flock to see.
   claim if round.stage is :waiting | :dark { result.flock_opacity == 0.0 }
 
@@ -24,11 +31,12 @@ pub fn of_round(round: Round) -> Scene {
       light = ramp(seconds, 0.0, 0.35) * ramp(F64(round.pace.seconds) - seconds, 0.0, 0.6)
       Scene { moonlight: light, flock_opacity: light }
     }
+    :ended(_) if is_flock_recalled => flock_recalled
     :ended(verdict) => of_ending(seconds, verdict.outcome == :found, round.ended_in_moonlight)
   }
 }
 
-pub fn of_ending(seconds: F64, is_found: Bool, was_moonlit: Bool) -> Scene {
+fn of_ending(seconds: F64, is_found: Bool, was_moonlit: Bool) -> Scene {
   // Someone who missed the bridge gets longer to see it among the flock.
   seconds_scattering = max(0.0, seconds - (if is_found { 1.1 } else { 2.8 }))
   light = if was_moonlit { 1.0 } else { ramp(seconds, 0.0, 0.35) }

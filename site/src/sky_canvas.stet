@@ -81,6 +81,7 @@ fn paint(painter: Painter, seconds: F64) {
     :dawn(_) => return
   }
 
-  painter.paint(round.sky, round.thread.stitches, scene.of_round(round), seconds)
+  shown = scene.of_round(round, game.is_flock_recalled)
+  painter.paint(round.sky, round.thread.stitches, shown, seconds)
   if game.can_trace and game.needle is some(needle) { painter.paint_needle(needle) }
 }
