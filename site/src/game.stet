@@ -1,6 +1,7 @@
 // The state of the game, and everything that the player can do to it.
 import router
 
+import ./chimes
 import ./demo { Demo }
 import ./geometry { Point }
 import ./needle { first_place, moved }
@@ -34,6 +35,7 @@ pub fn next_sky() {
   @screen = if @night.deal() is some(sky) { :playing(Round(sky, pace)) } else { :dawn(pace) }
   @pointer = none
   @is_flock_recalled = false
+  chimes.hush()
   if @needle is not none { @needle = first_place }
 }
 
@@ -101,6 +103,11 @@ pub fn end_round() {
   if edit @screen is :playing(round) {
     verdict = round.end() else return
     @night.record(verdict, round.sky.path())
-    if verdict.outcome == :found { saved.record_find(round.pace, round.sky.bend) }
+    if verdict.outcome == :found {
+      saved.record_find(round.pace, round.sky.bend)
+      chimes.play_find()
+    } else {
+      chimes.play_miss()
+    }
   }
 }

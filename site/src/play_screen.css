@@ -25,8 +25,9 @@
 .moon circle { fill: #161b48; stroke: #565fa8; stroke-width: 0.4; }
 .moon path { fill: #fff6dc; filter: drop-shadow(0 0 2px #fff6dcaa); }
 
-/* The padding leaves the corner for the sound button. */
-.lanterns { display: flex; gap: 0.6rem; justify-self: end; padding-right: 3rem; }
+.corner { display: flex; align-items: center; gap: 0.9rem; justify-self: end; }
+.sound { width: 2.6rem; padding: 0; border: 0; background: none; box-shadow: none; color: var(--mist); }
+.lanterns { display: flex; gap: 0.6rem; }
 
 .lantern {
   width: 1.15rem;

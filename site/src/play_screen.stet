@@ -1,7 +1,11 @@
 // The words and buttons above and below a sky that's being played.
+import icons { Icon }
+
+import ./chimes
 import ./game
 import ./night { Night, bend_at, bend_count, lantern_count }
 import ./round { Round }
+import ./saved
 import ./verdict { Verdict }
 
 // The next button takes the place of the last one, so it waits until a double click is over.
@@ -20,16 +24,32 @@ pub view StatusBar(night: Night, round: Round) {
       }
     </ol>
     <Moon left={round.look_left()}/>
-    <div
-      class="lanterns"
-      role="img"
-      aria-label="{night.lanterns.with_noun("lantern", "lanterns")} left"
-    >
-      for i in 0..lantern_count {
-        <span class="lantern" class.lit={i < night.lanterns}></span>
-      }
+    <div class="corner">
+      <Lanterns lit={night.lanterns}/>
+      <SoundButton/>
     </div>
   </header>
+}
+
+view Lanterns(lit: Int) {
+  <div class="lanterns" role="img" aria-label="{lit.with_noun("lantern", "lanterns")} left">
+    for i in 0..lantern_count { <span class="lantern" class.lit={i < lit}></span> }
+  </div>
+}
+
+view SoundButton() {
+  fn toggle() {
+    saved.toggle_mute()
+    chimes.hush()
+  }
+
+  <button
+    class="sound"
+    aria-label={if saved.is_muted { "Unmute" } else { "Mute" }}
+    on.click={toggle()}
+  >
+    <Icon name={if saved.is_muted { icons.volume_x } else { icons.volume_2 }}/>
+  </button>
 }
 
 // The moon wanes as the look runs out.
