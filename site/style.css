@@ -35,6 +35,7 @@ main > footer { grid-area: bottom; }
 
 main > :is(header, footer) {
   position: relative;
+  z-index: 1;
   width: min(100%, 78rem);
   margin: 0 auto;
   padding-inline: clamp(0.75rem, 3vw, 2rem);

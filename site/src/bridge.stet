@@ -16,7 +16,7 @@ pub const shore = 70
 pub const fewest_birds = 14
 pub const most_birds = 26
 
-// A bridge swings through a band at least this broad, so that a straight guess can't follow it.
+// A bridge swings through a band at least this broad, so that a straight guess seldom wins.
 const least_swing = 280.0
 
 // The walk keeps this far from the ends of the river, so that it has birds on both sides.

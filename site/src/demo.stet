@@ -7,6 +7,7 @@ import ./sky
 const first_stitch = 2500
 const time_per_bird = 110
 const time_to_admire = 8000
+const half_traced = 3800
 
 pub type Demo { pub readonly round: Round, number: Int }
 
@@ -24,6 +25,13 @@ pub fn Demo.advance(edit self, time: u16) {
     trace_bridge(edit @round)
   } else if @round.stage_time >= time_to_admire {
     self = Demo(@number + 1)
+  }
+}
+
+// Skips to a picture of a half-traced bridge and stays there, for someone who wants less motion.
+pub fn Demo.hold_still(edit self) {
+  if @round.can_trace() and @round.stage_time < half_traced {
+    @advance(u16(half_traced - @round.stage_time))
   }
 }
 

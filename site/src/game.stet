@@ -46,8 +46,11 @@ pub fn another_night() {
   next_sky()
 }
 
-pub fn advance(milliseconds: u16) {
-  if edit @screen is :title(demo) { demo.advance(milliseconds) }
+pub fn advance(milliseconds: u16, is_calm: Bool) {
+  if edit @screen is :title(demo) {
+    if is_calm { demo.hold_still() } else { demo.advance(milliseconds) }
+  }
+
   if edit @screen is :playing(round) { round.advance(milliseconds) }
 }
 

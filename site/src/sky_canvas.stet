@@ -66,15 +66,16 @@ fn animate(canvas: HTMLCanvasElement) {
   var last_frame = (await Window.next_frame()).floor()
   loop {
     now = (await Window.next_frame()).floor()
-    game.advance(u16((now - last_frame).to_int_clamped(0, longest_frame)))
+    is_calm = Window.matches_media("(prefers-reduced-motion: reduce)")
+    game.advance(u16((now - last_frame).to_int_clamped(0, longest_frame)), is_calm)
     last_frame = now
     surface = measure(canvas)
     if surface != painter.surface { painter = Painter(pen, surface) }
-    paint(painter, now / 1000.0)
+    paint(painter, if is_calm { none } else { now / 1000.0 })
   }
 }
 
-fn paint(painter: Painter, seconds: F64) {
+fn paint(painter: Painter, clock: F64?) {
   round = match game.screen {
     :title(demo) => demo.round
     :playing(played) => played
@@ -82,6 +83,6 @@ fn paint(painter: Painter, seconds: F64) {
   }
 
   shown = scene.of_round(round, game.is_flock_recalled)
-  painter.paint(round.sky, round.thread.stitches, shown, seconds)
+  painter.paint(round.sky, round.thread.stitches, shown, clock)
   if game.can_trace and game.needle is some(needle) { painter.paint_needle(needle) }
 }

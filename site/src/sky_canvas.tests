@@ -1,6 +1,9 @@
 import test_tabs { BrowserTab, wait }
 
-import ./player { canvas, colors_at, headline, open_game, sky_after }
+import ./player {
+  canvas, click_and_wait_for_moon, colors_at, detail, headline, open_game, sky_after, start_game,
+  trace_through,
+}
 
 with test_tabs
 
@@ -46,4 +49,32 @@ test "a sky can be played with the keyboard alone" {
   tab.press("enter")
   wait(2s)
   expect tab.is_focused(canvas())
+}
+
+test "with less motion, the demo holds still and the other birds don't fly" {
+  tab = open_game()
+  tab.set_reduced_motion(true)
+  probes = List.filled_by(14, i => Point { x: 100 * i, y: 60 * i })
+  wait(1s)
+  still = colors_at(tab, probes)
+  wait(7s)
+  expect colors_at(tab, probes) == still
+
+  click_and_wait_for_moon(tab, "Begin")
+  sky = sky_after([])
+  tab.click("I can’t find it")
+  wait(3400ms)
+  heads = sky.birds[sky.span..sky.span + 10].map(bird => bird.at.moved(18.0, F64(bird.heading)))
+  expect colors_at(tab, heads).all(color => color.b < 70)
+}
+
+test "a window that's resized in the middle of a trace keeps the thread in its place" {
+  tab = start_game()
+  path = sky_after([]).path()
+  trace_through(tab, path[..10])
+  tab.resize(500, 900)
+  wait(400ms)
+  expect colors_at(tab, [path[0]]).all(color => color.r > 220 and color.g < 90)
+  trace_through(tab, path[10..])
+  expect detail(tab) == "You followed {path.size} of its {path.size} birds."
 }

@@ -19,14 +19,15 @@ pub fn Painter.new(pen: Pen, surface: Surface) -> Painter {
   Painter { pen, surface, backdrop: Backdrop(surface), magpie: Magpie() }
 }
 
-// `seconds` is a clock that only moves wings and makes stars twinkle.
-pub fn Painter.paint(self, sky: Sky, stitches: [Point], scene: Scene, seconds: F64) {
+// `clock` counts seconds, to move wings and make stars twinkle. It's none for someone who has asked
+// for less motion.
+pub fn Painter.paint(self, sky: Sky, stitches: [Point], scene: Scene, clock: F64?) {
   @backdrop.paint(@pen, scene.moonlight)
   @surface.use_sky_units(@pen)
   if scene.reveal is some(ending) {
     @pen.global_alpha = scene.flock_opacity
     paint_bridge_light(@pen, sky.path(), ending.lit)
-    paint_revealed_birds(@pen, @magpie, sky, ending, seconds)
+    paint_revealed_birds(@pen, @magpie, sky, ending, clock)
     @pen.global_alpha = 1.0 - ramp(ending.crossed, 0.0, 0.3)
   } else {
     @paint_flock(sky.birds, scene.flock_opacity)
@@ -34,7 +35,7 @@ pub fn Painter.paint(self, sky: Sky, stitches: [Point], scene: Scene, seconds: F
 
   paint_thread(@pen, stitches)
   @pen.global_alpha = 1
-  lovers.paint(@pen, @surface, sky.path(), scene.reveal, seconds)
+  lovers.paint(@pen, @surface, sky.path(), scene.reveal, clock else 0.0)
 }
 
 pub fn Painter.paint_needle(self, at: Point) {

@@ -27,7 +27,9 @@ pub fn paint_bridge_light(pen: Pen, path: [Point], lit: F64) {
   }
 }
 
-pub fn paint_revealed_birds(pen: Pen, magpie: Magpie, sky: Sky, ending: Reveal, seconds: F64) {
+// With no clock, the bridge's wings are still, and the other birds fade where they are.
+pub fn paint_revealed_birds(pen: Pen, magpie: Magpie, sky: Sky, ending: Reveal, clock: F64?) {
+  seconds = clock else 0.0
   for i, bird in sky.birds[..sky.span] {
     wingspan = 1.0 + 0.22 * ending.lit * (1.0 + (seconds * 4.0 - F64(i) * 0.8).sin())
     magpie.paint(pen, Pose { ..gliding(bird), wingspan })
@@ -39,7 +41,8 @@ pub fn paint_revealed_birds(pen: Pen, magpie: Magpie, sky: Sky, ending: Reveal, 
     flown = max(0.0, ending.seconds_scattering - 0.05 * F64(i % 11))
     if flown >= 1.9 { continue }
     pen.global_alpha = opacity * (1.0 - ramp(flown, 0.9, 1.9))
-    magpie.paint(pen, fleeing(bird, way_out(bird, path), flown))
+    pose = if clock is none { gliding(bird) } else { fleeing(bird, way_out(bird, path), flown) }
+    magpie.paint(pen, pose)
   }
 }
 
