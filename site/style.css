@@ -53,6 +53,6 @@ button {
   color: inherit;
 }
 
-button:hover { background: #27307a; }
+button:enabled:hover { background: #27307a; }
 button.primary { border-color: transparent; background: var(--gold); color: #201500; font-weight: 600; }
-button.primary:hover { background: #ffdf9f; }
+button.primary:enabled:hover { background: #ffdf9f; }

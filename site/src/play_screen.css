@@ -49,6 +49,7 @@
 .prompt p { display: grid; margin: 0; line-height: 1.3; }
 .prompt strong { font: 1.4rem var(--font-heading); }
 .prompt span { color: var(--mist); }
+.finish { min-width: 9.5rem; }
 
 @media (max-width: 56rem) {
   .bends li:not([aria-current]) { display: none; }

@@ -68,31 +68,39 @@ pub view Prompt(night: Night, round: Round) {
   <footer class="prompt">
     <p role="status"><strong>{@words.0}</strong>" "<span>{@words.1}</span></p>
     <div class="buttons">
-      if round.can_trace() and round.thread.is_empty() {
-        <button on.click={game.end_round()}>"I can’t find it"</button>
-      } else if round.can_trace() {
-        <button on.click={start_over()}>"Start over"</button>
-        <button class="primary" on.click={game.end_round()}>"Cross here"</button>
+      if round.can_trace() {
+        <TracingButtons has_thread={not round.thread.is_empty()}/>
       } else if round.stage is :ended(_) and round.stage_time >= pause_after_verdict {
-        <button on.click={game.toggle_flock()}>
-          if game.is_flock_recalled { "Hide the flock" } else { "Show the flock" }
-        </button>
-        <button class="primary" autofocus on.click={game.next_sky()}>
-          match night.next_bend() {
-            none => "See the dawn"
-            some(bend) if bend == round.sky.bend => "Try another at {bend}°"
-            some(bend) => "On to {bend}°"
-          }
-        </button>
+        <OnwardButtons bend={round.sky.bend} next_bend={night.next_bend()}/>
       }
     </div>
   </footer>
 }
 
-// The button goes with the thread, so the keys are handed back to the sky.
-fn start_over() {
-  game.clear_thread()
-  Window.focus("sky")
+// Both buttons keep their places, so a second tap on "Start over" can't land on giving up.
+view TracingButtons(has_thread: Bool) {
+  fn start_over() {
+    game.clear_thread()
+    Window.focus("sky")
+  }
+
+  <button disabled={not has_thread} on.click={start_over()}>"Start over"</button>
+  <button class="finish" class.primary={has_thread} on.click={game.end_round()}>
+    if has_thread { "Cross here" } else { "I can’t find it" }
+  </button>
+}
+
+view OnwardButtons(bend: Int, next_bend: Int?) {
+  <button on.click={game.toggle_flock()}>
+    if game.is_flock_recalled { "Hide the flock" } else { "Show the flock" }
+  </button>
+  <button class="primary" autofocus on.click={game.next_sky()}>
+    match next_bend {
+      none => "See the dawn"
+      some(next) if next == bend => "Try another at {bend}°"
+      some(next) => "On to {next}°"
+    }
+  </button>
 }
 
 // A headline, and a line to go under it.

@@ -1,6 +1,8 @@
 import test_tabs { css, wait }
 
-import ./player { headline, open_game, start_game }
+import ./player {
+  click_and_wait_for_moon, headline, open_game, sky_after, start_game, trace_through,
+}
 
 with test_tabs
 
@@ -26,4 +28,26 @@ test "the moon is full before the look, half gone halfway through, and new after
     .is_near(tab.bounding_box(css(".moon circle")).width / 2.0, 3.0)
   wait(4s)
   expect tab.attribute(css(".moon path"), "d") == "M0 -10A10 10 0 0 0 0 10A10 10 0 0 1 0 -10"
+}
+
+test "on a phone, a second tap on Start over doesn't give up" {
+  tab = open_game(390, 800)
+  click_and_wait_for_moon(tab, "Begin")
+  trace_through(tab, sky_after([]).path()[..4])
+  place = tab.bounding_box("Start over")
+  tab.click("Start over")
+  expect tab.bounding_box("Start over") == place and tab.is_disabled("Start over")
+}
+
+test "the page survives someone who presses everything" {
+  set_time_limit(120s)
+  tab = start_game()
+  tab.run_random_steps(60)
+}
+
+test "a link with a night that can't be read still gives a game" {
+  tab = open_game()
+  tab.visit(each("/?night=magpie", "/?night=-1", "/?night=99999999999999999999"))
+  click_and_wait_for_moon(tab, "Begin")
+  expect headline(tab) == "Trace the bridge from bank to bank."
 }
