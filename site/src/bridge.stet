@@ -14,7 +14,7 @@ pub const wobble = 4
 pub const shore = 70
 
 pub const fewest_birds = 14
-pub const most_birds = 26
+pub const most_birds = 30
 
 // A bridge swings through a band at least this broad, so that a straight guess seldom wins.
 const least_swing = 280.0
@@ -85,10 +85,11 @@ fn walk(bend: Bend, edit rng: Rng) -> List<Bird>? {
   none
 }
 
-// The walk prefers to keep curling the same way, since the birds of a zigzag would all be parallel,
-// and would stand out even to someone who couldn't join them up. It never turns far back.
+// The walk prefers to keep curling the same way, and more so at sharp bends, since the birds of a
+// zigzag would all be parallel, and would stand out even to someone who couldn't join them up. It
+// never turns far back.
 fn choose_side(last_side: F64, course: F64, bend: Bend, edit rng: Rng) -> F64 {
-  side = if rng.chance(0.75) { last_side } else { -last_side }
+  side = if rng.chance(0.7 + F64(bend) / 350.0) { last_side } else { -last_side }
   if (course + side * F64(bend)).abs() > 65.0 + 0.65 * F64(bend) { -side } else { side }
 }
 
