@@ -21,7 +21,7 @@ pub var is_flock_recalled = false
 
 pub live can_trace = @screen is :playing(round) and round.can_trace()
 
-// The finger or mouse that's tracing. Any other is ignored, so a resting palm does no harm.
+// The finger or mouse that's tracing. Any other is ignored until this one is lifted.
 var pointer: Int? = none
 
 // A link such as ?night=42 asks for that night's skies.

@@ -11,6 +11,7 @@ import ./scene
 // A hidden tab gets no frames. A long gap counts as this much, so the look waits for the player.
 const longest_frame = 250
 
+// A context menu would swallow the end of a stroke, so there's none while the player is tracing.
 pub view SkyCanvas() {
   <canvas
     id="sky"
@@ -24,6 +25,7 @@ pub view SkyCanvas() {
     on.pointermove={game.drag(event.id, place_of(event))}
     on.pointerup={game.release(event.id)}
     on.pointercancel={game.interrupt(event.id)}
+    on.contextmenu={if game.can_trace { event.prevent_default() }}
   ></canvas>
   <div id="stage"></div>
 }
