@@ -57,4 +57,12 @@ pub proof fn only_the_bridge_lines_up(sky: Sky, picked: [Int]) {
   }
 
   claim every i in 1..picked.size { picked[i] == picked[i - 1] + 1 and picked[i] < sky.span }
+
+  // Each link is part of some four in a row, and no four is a rival.
+  prove every i in 1..picked.size { picked[i] == picked[i - 1] + 1 and picked[i] < sky.span } by {
+    first = min(i - 1, picked.size - 4)
+    (a, b, c, d) = (picked[first], picked[first + 1], picked[first + 2], picked[first + 3])
+    prove not rivals.is_rival(sky.birds, sky.span, sky.bend, a, b, c, d)
+    prove b == a + 1 and c == a + 2 and d == a + 3 and d < sky.span
+  }
 }
