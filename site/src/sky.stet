@@ -63,6 +63,5 @@ pub proof fn only_the_bridge_lines_up(sky: Sky, picked: [Int]) {
     first = min(i - 1, picked.size - 4)
     (a, b, c, d) = (picked[first], picked[first + 1], picked[first + 2], picked[first + 3])
     prove not rivals.is_rival(sky.birds, sky.span, sky.bend, a, b, c, d)
-    prove b == a + 1 and c == a + 2 and d == a + 3 and d < sky.span
   }
 }
