@@ -60,7 +60,10 @@ test "a wrong line costs a lantern, and the same bend is tried again" {
   trace_through(tab, [Point { x: 0, y: 400 }, Point { x: 1400, y: 400 }])
   expect detail(tab).ends_with("which is too few.") and lanterns(tab) == 2
   expect tab.is_visible(role(:img, "2 lanterns left"))
-  wait(1s)
+
+  // The thread stays, to be compared with the bridge.
+  wait(3s)
+  expect colors_at(tab, [Point { x: 0, y: 400 }]).all(color => color.r > 220 and color.g < 90)
   click_and_wait_for_moon(tab, "Try another at 20°")
   trace_through(tab, sky_after([false]).path())
   expect headline(tab) == holds

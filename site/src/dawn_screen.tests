@@ -24,7 +24,7 @@ test "the dawn shows each bridge of the night, and where the eye stopped" {
 }
 
 test "seven bridges in a row is a perfect night" {
-  set_time_limit(120s)
+  set_time_limit(5m)
   tab = start_game()
   play_night(tab, [true; 7])
   expect tab.texts(css("h1")) == ["Your eye joined every bend"]

@@ -24,3 +24,16 @@ test "drawing over the demo doesn't touch the game" {
   click_and_wait_for_moon(tab, "Begin")
   expect tab.is_visible("I can’t find it") and lanterns(tab) == 3
 }
+
+test "a night keeps its pace when another tab changes the setting" {
+  tab = open_game()
+  click_and_wait_for_moon(tab, "Begin")
+  tab.store(:local, "magpie-bridge.settings", `{"pace":"glance"}`)
+  tab.click("I can’t find it")
+  wait(1200ms)
+  click_and_wait_for_moon(tab, "Try another at 20°")
+  wait(4s)
+  expect headline(tab) == "Trace the bridge from bank to bank."
+  tab.reload()
+  expect tab.attribute("Glance 3 s", "aria-pressed") == "true"
+}
