@@ -54,11 +54,13 @@ view SoundButton() {
 
 // The moon wanes as the look runs out.
 view Moon(left: F64) {
-  live terminator = 10.0 * (2.0 * left - 1.0)
+  // The shadow's edge is half an ellipse, which bulges right at the full moon and left at the new.
+  live bulge = 10.0 * (2.0 * left - 1.0)
+  live sweep = if @bulge > 0.0 { 0 } else { 1 }
 
   <svg class="moon" viewBox="-12 -12 24 24" aria-hidden="true">
     <circle r="10"/>
-    <path d="M0 -10A10 10 0 0 0 0 10A{@terminator.abs()} 10 0 0 {if @terminator > 0.0 { 0 } else { 1 }} 0 -10"/>
+    <path d="M0 -10A10 10 0 0 0 0 10A{@bulge.abs()} 10 0 0 {@sweep} 0 -10"/>
   </svg>
 }
 

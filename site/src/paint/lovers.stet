@@ -76,10 +76,10 @@ fn paint_name(pen: Pen, surface: Surface, star: Point, name: Str) {
   if surface.frame.is_upright {
     pen.fill_text(name, x + clearance + half_width, y)
   } else {
-    pen.fill_text(
-      name,
-      max(half_width + 4.0, min(x, surface.width - half_width - 4.0)),
-      y + clearance,
-    )
+    // A name is moved outward to keep it off the river, though never out of the window.
+    overlap = max(0.0, half_width - 50.0 * surface.frame.scale)
+    center = if star.x < 0 { x - overlap } else { x + overlap }
+    margin = half_width + 4.0
+    pen.fill_text(name, max(margin, min(center, surface.width - margin)), y + clearance)
   }
 }

@@ -1,7 +1,7 @@
 // The birds after the verdict, when the bridge lights up and the others scatter.
 import browser
 
-import ../flock { Bird, river_width }
+import ../flock { Bird, river_length, river_width }
 import ../geometry { Point }
 import ../scene { Reveal, ramp }
 import ../sky { Sky }
@@ -40,10 +40,15 @@ pub fn paint_revealed_birds(pen: Pen, magpie: Magpie, sky: Sky, ending: Reveal, 
   for i, bird in sky.birds[sky.span..] {
     flown = max(0.0, ending.seconds_scattering - 0.05 * F64(i % 11))
     if flown >= 1.9 { continue }
-    pen.global_alpha = opacity * (1.0 - ramp(flown, 0.9, 1.9))
     pose = if clock is none { gliding(bird) } else { fleeing(bird, way_out(bird, path), flown) }
+    pen.global_alpha = opacity * (1.0 - ramp(flown, 0.9, 1.9)) * visibility(pose)
     magpie.paint(pen, pose)
   }
+}
+
+// A bird fades with the river, before it can fly behind the page's words.
+fn visibility(pose: Pose) -> F64 {
+  1.0 - ramp(max(-pose.y, pose.y - F64(river_length)), 0.0, 110.0)
 }
 
 // A startled bird wheels away from the bridge, speeds up, and climbs toward the viewer.
