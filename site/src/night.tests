@@ -1,3 +1,6 @@
+import codec
+import sha256 { sha256 }
+
 import ./verdict
 
 fn played(finds: [Bool]) -> Night {
@@ -29,4 +32,36 @@ test "a night's number fixes its skies, and a retry gets a new one" {
   expect played([]).deal() != Night(8).deal()
   expect played([]).deal() != played([false]).deal()
   expect played([false]).deal() != played([false, false]).deal()
+}
+
+// Every sky that night 7 can deal, with its bridge, in a few characters each.
+fn fingerprints() -> List<Text> {
+  var prints = List<Text>()
+  for finds in 0..7 {
+    for misses in 0..3 {
+      night = played(List.filled(misses, false) + List.filled(finds, true))
+      dealt = night.deal() else panic("the night is over")
+      birds = dealt.birds.map(bird => "{bird.at.x},{bird.at.y},{bird.heading}").join(" ")
+      prints.push(codec.hex(sha256("{dealt.span} {birds}".bytes)[..3]))
+    }
+  }
+
+  prints
+}
+
+// If this fails, links that people have already shared now lead to other skies.
+test "a link deals the skies that it always has" {
+  expect fingerprints().chunks(3).map(retries => retries.join(" ")) == [
+    "76c08a 291166 8c8a8e",
+    "0830c8 14a645 c1fd95",
+    "f2b7df 7d3b5c 950021",
+    "0437a1 f29019 5d488d",
+    "1eb1e8 9e49b7 43328e",
+    "def5d8 2821f8 9a3cec",
+    "e997fa eda776 733433",
+  ]
+}
+
+test "the order of the finds and misses doesn't change the next sky" {
+  expect played([true, false, true]).deal() == played([false, true, true]).deal()
 }
