@@ -89,3 +89,53 @@ test "the flock is no thicker or thinner around the bridge" {
     expect ratio.is_near(1.0, 0.05)
   }
 }
+
+// The share of `items` that falls in each of `count` bins.
+fn shares<T>(items: [T], count: Size, bin_of: fn(T) -> Int) -> List<F64> {
+  List.filled_by(count, bin => F64(items.count(item => bin_of(item) == bin)) / F64(items.size))
+}
+
+test "dealt skies fill every part of the river alike, up to its edges and corners" {
+  places = skies(each(20, 50, 80), 30).flat_map(sky => sky.birds.map(bird => bird.at))
+
+  // These squares are 140 across, and hold two or three birds of each sky.
+  squares = shares(places, 60, at => min(at.x / 140, 9) + 10 * min(at.y / 140, 5))
+  for share in squares { expect (share * 60.0).is_near(1.0, 0.25) }
+}
+
+fn background(sky: Sky) -> List<Bird> { sky.birds[sky.span..].list() }
+
+test "a dealt sky's other birds point every way, even once its rivals have been turned" {
+  dealt = skies(each(20, 50, 80), 30)
+  for share in shares(dealt.flat_map(background), 12, bird => bird.heading / 30) {
+    expect (share * 12.0).is_near(1.0, 0.15)
+  }
+
+  for sky in dealt {
+    expect shares(background(sky), 8, bird => bird.heading / 45).all(share => 0.03 < share < 0.25)
+  }
+}
+
+// Headings could be even overall, and still be combed one way in each part of the sky.
+test "the other birds are no more parallel to their neighbors than chance would have them" {
+  var beside_bridge = List<Int>(), elsewhere = List<Int>()
+  for sky in skies(each(20, 50, 80), 30) {
+    for later in sky.span..sky.birds.size {
+      bird = sky.birds[later]
+      for earlier, other in sky.birds[..later] {
+        if not bird.at.is_within(112, other.at) { continue }
+        angle = (bird.heading - other.heading).floor_mod(360)
+        if earlier < sky.span { beside_bridge.push(angle) } else { elsewhere.push(angle) }
+      }
+    }
+  }
+
+  // The first quarter is of birds that fly together, and the third of birds that fly apart.
+  expect shares(elsewhere, 4, quarter_of).all(share => share.is_near(0.25, 0.03))
+
+  // A bird that flies along with the bridge often makes a fork, and is turned. So there are fewer
+  // of those, and at the sharpest bend only half as many.
+  expect 0.1 < shares(beside_bridge, 4, quarter_of)[0] < 0.28
+}
+
+fn quarter_of(angle: Int) -> Int { (angle + 45) % 360 / 90 }
