@@ -2,7 +2,7 @@
 import random { Rng }
 
 import ./bridge { Bend, is_bridge, leads_to }
-import ./flock { Bird, is_spread_out }
+import ./flock { Bird, has_no_hole, is_spread_out }
 import ./geometry { Point }
 import ./rivals { has_no_rival }
 import ./spacing { blends_in }
@@ -11,6 +11,7 @@ import ./spacing { blends_in }
 pub type Sky { pub readonly birds: List<Bird>, pub readonly span: Size, pub readonly bend: Bend }
   claim @span <= @birds.size and is_bridge(@birds[..@span], @bend)
   claim is_spread_out(@birds)
+  claim has_no_hole(@birds)
   claim blends_in(@birds, @span)
   claim has_no_rival(@birds, @span, @bend)
 
@@ -46,6 +47,14 @@ pub proof fn bridge_is_unbroken(sky: Sky) {
   claim every later in 0..sky.span {
     every earlier in 0..later { sky.birds[earlier].at != sky.birds[later].at }
   }
+}
+
+// A magpie reaches 35 from its middle, so no two overlap, however they're turned.
+pub proof fn birds_keep_apart(sky: Sky, i: Int, j: Int) {
+  require 0 <= i < j < sky.birds.size
+
+  spec (dx, dy) = (sky.birds[i].at.x - sky.birds[j].at.x, sky.birds[i].at.y - sky.birds[j].at.y)
+  claim dx * dx + dy * dy > 70 * 70
 }
 
 // A player is never wrong for following a real chain. Whichever birds they pick, if four or more
