@@ -9,7 +9,7 @@ import ../sky { Sky }
 import ./backdrop { Backdrop }
 import ./brush { Pen, Surface, red }
 import ./lovers
-import ./magpie { Magpie }
+import ./magpie { Magpie, Pose }
 import ./revealed { paint_bridge_light, paint_revealed_birds }
 
 pub type Painter { pen: Pen, pub readonly surface: Surface, backdrop: Backdrop, magpie: Magpie }
@@ -22,6 +22,17 @@ pub fn Painter.new(pen: Pen, surface: Surface) -> Painter {
 // `clock` counts seconds, to move wings and make stars twinkle. It's none for someone who has asked
 // for less motion.
 pub fn Painter.paint(self, sky: Sky, stitches: [Point], scene: Scene, clock: F64?) {
+  // Until the verdict nothing lights the bridge, and a bird is only ever painted in its place, at
+  // the one size. Either the whole flock is painted, or none of it.
+  claim before paint_bridge_light(_, _, _) { scene.reveal is not none }
+  claim before Magpie.paint(_, _, pose) {
+    scene.reveal is not none or any bird in sky.birds { is_plain_pose_of(bird, pose) }
+  }
+
+  claim if scene.reveal is none {
+    Magpie.paint.calls.size == if scene.flock_opacity <= 0.0 { 0 } else { sky.birds.size }
+  }
+
   @backdrop.paint(@pen, scene.moonlight)
   @surface.use_sky_units(@pen)
   if scene.reveal is some(ending) {
@@ -38,6 +49,11 @@ pub fn Painter.paint(self, sky: Sky, stitches: [Point], scene: Scene, clock: F64
   lovers.paint(@pen, @surface, sky.path(), scene.reveal, clock else 0.0)
 }
 
+spec fn is_plain_pose_of(bird: Bird, pose: Pose) -> Bool {
+  (x, y, degrees) = (F64(bird.at.x), F64(bird.at.y), F64(bird.heading))
+  identical(pose, Pose { x, y, degrees, size: 1.0, wingspan: 1.0 })
+}
+
 pub fn Painter.paint_needle(self, at: Point) {
   @surface.use_sky_units(@pen)
   @pen.begin_path()
@@ -46,7 +62,7 @@ pub fn Painter.paint_needle(self, at: Point) {
   brush.stroke(@pen, 5.0, red.css(1.0))
 }
 
-// This isn't told which birds are the bridge, so it can't paint them any differently.
+// The bridge's birds come first, so nothing here may depend on a bird's place in the list.
 fn Painter.paint_flock(self, birds: [Bird], opacity: F64) {
   if opacity <= 0.0 { return }
   @pen.global_alpha = opacity

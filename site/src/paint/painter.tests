@@ -1,0 +1,91 @@
+// These read the canvas during the look, to see that only direction sets the bridge's birds apart.
+import test_tabs { BrowserTab, TestColor, open_blank_tab, wait }
+
+import ../night { Night }
+import ../player { canvas, frame_of }
+
+with test_tabs
+
+// A place in the sky, finer than a Point.
+type Spot = (F64, F64)
+
+const body = TestColor { r: 10, g: 13, b: 34, a: 255 }
+const tail = TestColor { r: 11, g: 51, b: 80, a: 255 }
+const wing = TestColor { r: 36, g: 71, b: 156, a: 255 }
+const patch = TestColor { r: 246, g: 248, b: 255, a: 255 }
+
+// At this pixel ratio, it shows if a bird is a twentieth too large.
+const fine = 2.0
+
+fn first_sky(night: Int) -> Sky { Night(night).deal() else panic("a night has a first sky") }
+
+fn spot_on(bird: Bird, ahead: F64, aside: F64) -> Spot {
+  (sin, cos) = (F64(bird.heading).to_radians().sin(), F64(bird.heading).to_radians().cos())
+  (F64(bird.at.x) + ahead * cos - aside * sin, F64(bird.at.y) + ahead * sin + aside * cos)
+}
+
+// No part of a bird is more than 35 from its middle.
+fn is_clear_of(birds: [Bird], spot: Spot) -> Bool {
+  birds.all(bird => (spot.0 - F64(bird.at.x)).hypot(spot.1 - F64(bird.at.y)) > 36.0)
+}
+
+// Begins a night, and reads the canvas after `time`.
+fn colors_after(time: Duration, night: Int, spots: [Spot], pixel_ratio: F64) -> List<TestColor> {
+  tab = open_blank_tab()
+  tab.resize(1400, 950, pixel_ratio: pixel_ratio)
+  tab.set_frame_rate(5)
+  tab.visit("/?night={night}")
+  tab.click("Begin")
+  wait(time)
+  frame = frame_of(tab)
+  var colors = List<TestColor>()
+  for (x, y) in spots {
+    colors.push(tab.color_at(canvas(), frame.left + x * frame.scale, frame.top + y * frame.scale))
+  }
+
+  tab.close()
+  colors
+}
+
+test "every bird has the same colors, out to the tips of its tail and wings" {
+  set_time_limit(120s)
+  marks = [(20.0, 0.0, body), (-32.5, 0.0, tail), (2.0, 8.5, wing), (-1.0, -12.5, patch)]
+  birds = first_sky(7).birds
+  spots = birds.flat_map(bird => marks.map(((ahead, aside, _)) => spot_on(bird, ahead, aside)))
+  for colors in colors_after(2s, 7, spots, fine).chunks(marks.size) {
+    expect colors == marks.map(mark => mark.2)
+  }
+}
+
+test "no bird is any larger, and the river around it is the same as in another sky" {
+  set_time_limit(120s)
+  (sky, other) = (first_sky(7), first_sky(8))
+  var spots = List<Spot>(), around_bridge = 0
+  for i, bird in sky.birds {
+    for (ahead, aside) in [(-36.5, 0.0), (33.5, 0.0), (-6.0, 18.5), (-6.0, -18.5)] {
+      spot = spot_on(bird, ahead, aside)
+      if is_clear_of(sky.birds[..i] + sky.birds[i + 1..] + other.birds, spot) {
+        spots.push(spot)
+        if i < sky.span { around_bridge += 1 }
+      }
+    }
+  }
+
+  expect around_bridge >= 30 and spots.size >= 200
+  expect colors_after(2s, 7, spots, fine) == colors_after(2s, 8, spots, fine)
+}
+
+test "the birds all fade in together, and out together" {
+  set_time_limit(120s)
+  time = each(1400ms, 7000ms)
+  (sky, other) = (first_sky(7), first_sky(8))
+  heads = sky.birds.map(bird => spot_on(bird, 20.0, 0.0))
+  expect heads[..sky.span].count(head => is_clear_of(other.birds, head)) >= 8
+  spots = heads.filter(head => is_clear_of(other.birds, head))
+  (seen, behind) = (colors_after(time, 7, spots, 1.0), colors_after(time, 8, spots, 1.0))
+  opacities =
+    List.filled_by(spots.size, i => { F64(behind[i].b - seen[i].b) / F64(behind[i].b - body.b) })
+
+  expect 0.1 < opacities[0] < 0.9
+  expect opacities.all(opacity => opacity.is_near(opacities[0], 0.03))
+}
