@@ -1,9 +1,18 @@
 // Find the Magpie Bridge. README.md says how the files fit together.
 import ./dawn_screen { Dawn }
 import ./game
+import ./demo { Demo }
+import ./paint/magpie { Magpie }
+import ./paint/painter { Painter }
 import ./play_screen { Prompt, StatusBar }
+import ./round { Round }
 import ./sky_canvas { SkyCanvas }
 import ./title_screen { Invitation, Story }
+
+// No handler goes around the rules of the look, by starting a round afresh or painting for itself.
+claim never uses Round.new except [game.next_sky, Demo.new]
+claim never uses Magpie.paint except [Painter.paint]
+claim never uses Painter.paint except [sky_canvas.paint]
 
 view Page() {
   <main class="dark">

@@ -38,6 +38,23 @@ test "the flock shows only during the look" {
   expect headline(tab) == "The moon has gone." and colors_at(tab, birds) == empty_sky
 }
 
+test "nothing that's pressed in the dark brings back the look" {
+  tab = start_game()
+  birds = sky_after([]).birds[30..60].map(bird => bird.at)
+  wait(6s)
+  empty_sky = colors_at(tab, birds)
+  trace_through(tab, [Point { x: -100, y: 0 }, Point { x: -100, y: 100 }])
+  tab.click("Start over")
+  tab.click("Mute")
+  tab.resize(900, 700)
+  wait(200ms)
+  tab.resize(900, 620)
+  for _ in 0..3 {
+    wait(800ms)
+    expect headline(tab) == "The moon has gone." and colors_at(tab, birds) == empty_sky
+  }
+}
+
 test "tracing the bridge leads on to a sharper one" {
   tab = start_game()
   path = sky_after([]).path()

@@ -35,13 +35,45 @@ pub type Round {
   claim if @stage == :moonlit { @stage_time < @pace.milliseconds() }
   // The verdict is always that of the thread which is shown.
   claim if @stage is :ended(verdict) { verdict == judge(@thread.stitches, @sky.path()) }
+  // Nothing that the player does swaps the sky or winds the clock back, so there's only one look.
+  claim every method { @sky == old @sky and @pace == old @pace }
+  claim every method {
+    order(@stage) > order(old @stage) or (@stage == old @stage and @stage_time >= old @stage_time)
+  }
+  // A thread can't be mended once the bridge has been shown.
+  claim every method {
+    if old @stage is :ended(_) { @thread == old @thread }
+  }
+  // Nor does tracing cut the look short, or give a verdict.
+  claim every method except [advance, end] { @stage == old @stage }
 
-pub fn Round.new(sky: Sky, pace: Pace) -> Round { Round { sky, pace } }
+spec fn order(stage: Stage) -> Int {
+  match stage {
+    :waiting => 0
+    :moonlit => 1
+    :dark => 2
+    :ended(_) => 3
+  }
+}
+
+pub fn Round.new(sky: Sky, pace: Pace) -> Round {
+  claim result.stage == :waiting and result.thread.stitches.is_empty()
+  claim result.sky == sky and result.pace == pace
+
+  Round { sky, pace }
+}
 
 pub fn Round.advance(edit self, time: u16) {
   // There's no second look, and time alone never ends a round.
   claim if old @stage is :dark | :ended(_) { @stage == old @stage }
   claim if old @stage == :moonlit { @stage is :moonlit | :dark }
+
+  // The look isn't skipped, and all of its time is counted, until its seconds are up.
+  claim if old @stage == :waiting { @stage == :waiting or (@stage, @stage_time) == (:moonlit, 0) }
+  claim if @stage == old @stage { @stage_time == old @stage_time + time }
+  claim if old @stage == :moonlit {
+    (@stage == :dark) == (old @stage_time + time >= 1000 * @pace.seconds)
+  }
 
   @stage_time += time
   if @stage == :waiting and @stage_time >= wait_for_moon {
@@ -76,7 +108,8 @@ pub fn Round.clear_thread(edit self) {
 
 // Returns the verdict, but only the first time, so that no sky is counted twice.
 pub fn Round.end(edit self) -> Verdict? {
-  claim (result is not none) == old @can_trace()
+  claim (result is not none) == (old @stage is :moonlit | :dark)
+  claim @thread == old @thread
   claim if result is some(verdict) { @stage == :ended(verdict) } else { identical(self, old self) }
 
   if not @can_trace() { return none }

@@ -24,6 +24,11 @@ pub fn of_round(round: Round, is_flock_recalled: Bool) -> Scene {
   // Nothing picks out the bridge until the verdict is in.
   claim (result.reveal is not none) == (round.stage is :ended(_))
 
+  // The stars stay on their banks unless the bridge was found.
+  claim if round.stage is :ended(verdict) and result.reveal is some(ending) {
+    verdict.outcome == :found or (ending.crossed == 0.0 and ending.seconds_together == 0.0)
+  }
+
   seconds = F64(round.stage_time) / 1000.0
   match round.stage {
     :waiting | :dark => Scene {}

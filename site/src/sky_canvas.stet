@@ -78,6 +78,11 @@ fn animate(canvas: HTMLCanvasElement) {
 }
 
 fn paint(painter: Painter, clock: F64?) {
+  // The painter is given a round's own sky and scene, so the scene's claims hold on the canvas.
+  claim before Painter.paint(_, sky, _, shown, _) {
+    any scene.of_round(round, _) returned made { sky == round.sky and identical(shown, made) }
+  }
+
   round = match game.screen {
     :title(demo) => demo.round
     :playing(played) => played
