@@ -22,6 +22,8 @@ fn zigzag() -> List<Bird> {
 }
 
 expect is_bridge(zigzag(), 40)
+expect is_bridge(zigzag(), 36) and is_bridge(zigzag(), 44)
+expect not is_bridge(zigzag(), 35) and not is_bridge(zigzag(), 45)
 expect not is_bridge(zigzag(), 50)
 expect not is_bridge(zigzag()[1..], 40)
 expect not is_bridge(zigzag()[..16], 40)

@@ -3,7 +3,7 @@ import random { Rng }
 
 import ./bridge { Bend, is_bridge, leads_to }
 import ./flock { Bird, has_no_hole, is_spread_out }
-import ./geometry { Point }
+import ./geometry { Point, angle_between }
 import ./rivals { has_no_rival }
 import ./spacing { blends_in }
 
@@ -39,13 +39,28 @@ fn try_dealing(bend: Bend, edit rng: Rng) -> Sky? {
 }
 
 // Where the birds of the bridge are, in order.
-pub fn Sky.path(self) -> List<Point> { @birds[..@span].map(bird => bird.at) }
+pub fn Sky.path(self) -> List<Point> {
+  claim result.size == @span and every i, at in result { at == @birds[i].at }
+
+  @birds[..@span].map(bird => bird.at)
+}
 
 // The bridge is one unbroken list with no repeats.
 pub proof fn bridge_is_unbroken(sky: Sky) {
   claim every i in 1..sky.span { leads_to(sky.birds[i - 1], sky.birds[i], sky.bend) }
   claim every later in 0..sky.span {
     every earlier in 0..later { sky.birds[earlier].at != sky.birds[later].at }
+  }
+}
+
+// The bridge runs from bank to bank, and each turn is within 4 degrees of the bend. The numbers are
+// written out, so that loosening the deal's own checks breaks this.
+pub proof fn bridge_has_its_shape(sky: Sky) {
+  spec (first, last) = (sky.birds[0].at.x, sky.birds[sky.span - 1].at.x)
+  claim (first <= 70 and last >= 1330) or (last <= 70 and first >= 1330)
+  claim every i in 2..sky.span {
+    (a, b, c) = (sky.birds[i - 2].at, sky.birds[i - 1].at, sky.birds[i].at)
+    sky.bend - 4 <= angle_between(a.direction_to(b), b.direction_to(c)) <= sky.bend + 4
   }
 }
 

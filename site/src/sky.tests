@@ -1,3 +1,4 @@
+import math
 import random
 
 import ./flock { river_length, river_width }
@@ -62,6 +63,46 @@ test "a plain search for smooth chains finds the bridge and nothing else of any 
         if chain.size < 4 { continue }
         expect chain == List.filled_by(chain.size, i => first + i) and chain.all(i => i < sky.span)
       }
+    }
+  }
+}
+
+// These measure a dealt sky afresh, since the claims take the rules' own measurements on trust.
+fn apart(a: Bird, b: Bird) -> F64 { F64(a.at.x - b.at.x).hypot(F64(a.at.y - b.at.y)) }
+
+fn average(figures: [F64]) -> F64 { math.sum(figures) / F64(figures.size) }
+
+test "by the law of cosines, every turn is within 4 degrees of the bend" {
+  for sky in skies(each(20, 30, 40, 50, 60, 70, 80), 5) {
+    for i in 2..sky.span {
+      (a, b, c) = (sky.birds[i - 2], sky.birds[i - 1], sky.birds[i])
+      (before, after) = (apart(a, b), apart(b, c))
+      cosine = (apart(a, c).powi(2) - before.powi(2) - after.powi(2)) / (2.0 * before * after)
+      expect cosine.acos().to_degrees().is_near(F64(sky.bend), 4.0)
+    }
+  }
+}
+
+test "in each sky, the bridge's three averages are within 3% of the other birds'" {
+  for sky in skies(each(20, 30, 40, 50, 60, 70, 80), 5) {
+    // Each pair has the bridge's figures first.
+    var nearest = [List<F64>(); 2], neighbors = [List<F64>(); 2], steps = [List<F64>(); 2]
+    for i, bird in sky.birds {
+      group = if i < sky.span { 0 } else { 1 }
+      distances = sky.birds.map(other => apart(bird, other))
+      nearest[group].push(distances.filter(distance => distance > 0.0).min() else 0.0)
+      if 112 <= bird.at.x <= 1288 and 112 <= bird.at.y <= 728 {
+        neighbors[group].push(F64(distances.count(distance => 0.0 < distance <= 112.0)))
+      }
+
+      for j in 0..i {
+        if i < sky.span and j == i - 1 { steps[0].push(distances[j]) }
+        if j >= sky.span and distances[j] <= 112.0 { steps[1].push(distances[j]) }
+      }
+    }
+
+    for figures in [nearest, neighbors, steps] {
+      expect (average(figures[0]) / average(figures[1])).is_near(1.0, 0.03)
     }
   }
 }
