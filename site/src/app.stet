@@ -2,10 +2,12 @@
 import ./dawn_screen { Dawn }
 import ./game
 import ./demo { Demo }
+import ./night { Night }
 import ./paint/magpie { Magpie }
 import ./paint/painter { Painter }
 import ./play_screen { Prompt, StatusBar }
 import ./round { Round }
+import ./saved
 import ./sky_canvas { SkyCanvas }
 import ./title_screen { Invitation, Story }
 
@@ -13,6 +15,18 @@ import ./title_screen { Invitation, Story }
 claim never uses Round.new except [game.next_sky, Demo.new]
 claim never uses Magpie.paint except [Painter.paint]
 claim never uses Painter.paint except [sky_canvas.paint]
+
+// The night records only a verdict that a round has just given.
+claim before Night.record(_, recorded, _) {
+  any Round.end(_) returned some(given) { given == recorded }
+}
+
+// A best is saved only for a bridge that was found, at that round's own pace and bend.
+claim before saved.record_find(pace, bend) {
+  any Round.end(ended) returned some(given) {
+    given.outcome == :found and pace == ended.pace and bend == ended.sky.bend
+  }
+}
 
 view Page() {
   <main class="dark">

@@ -21,6 +21,14 @@ pub var is_flock_recalled = false
 
 pub live can_trace = @screen is :playing(round) and round.can_trace()
 
+// The sky that's being played is at the night's bend, and its verdict is the night's latest.
+tested claim if @screen is :playing(round) {
+  match round.stage {
+    :ended(verdict) => @night.attempts.last()?.verdict == verdict
+    else => @night.next_bend() == round.sky.bend
+  }
+}
+
 // The finger or mouse that's tracing. Any other is ignored until this one is lifted.
 var pointer: Int? = none
 

@@ -34,12 +34,28 @@ pub type Night {
   claim @bridges_found <= bend_count and @lanterns >= 0
   // Each miss puts out one lantern.
   claim @lanterns == lantern_count - (@attempts.size - @bridges_found)
+  // The sharpest find is ten degrees short of the next bend.
+  claim every attempt in @attempts {
+    if attempt.is_found() { attempt.bend <= 10 + 10 * @bridges_found }
+  }
+  claim @bridges_found == 0 or any attempt in @attempts {
+    attempt.is_found() and attempt.bend == 10 + 10 * @bridges_found
+  }
 
-pub fn Night.new(number: NightNumber) -> Night { Night { number } }
+pub fn Night.new(number: NightNumber) -> Night {
+  claim result.number == number and result.attempts.is_empty()
+
+  Night { number }
+}
 
 // The bend of the sky that's to be played, or none once the night is over.
 pub fn Night.next_bend(self) -> Bend? {
   claim (result is none) == (@lanterns == 0 or @bridges_found == bend_count)
+
+  // A night begins at 20 degrees, and ends at its third miss or its seventh find.
+  spec finds = @attempts.count(attempt => attempt.verdict.outcome == :found)
+  claim (result is none) == (@attempts.size - finds == 3 or finds == 7)
+  claim if result is some(bend) { bend == 20 + 10 * finds }
 
   if @lanterns == 0 or @bridges_found == bend_count { none } else { bend_at(@bridges_found) }
 }
@@ -47,6 +63,13 @@ pub fn Night.next_bend(self) -> Bend? {
 pub fn Night.is_over(self) -> Bool { @next_bend() is none }
 
 pub fn Night.sharpest_found(self) -> Bend? {
+  // The dawn credits no bend that wasn't found, and overlooks none that was.
+  spec found = @attempts.filter(attempt => attempt.is_found())
+  claim (result is none) == found.is_empty()
+  claim if result is some(bend) {
+    found.any(attempt => attempt.bend == bend) and found.all(attempt => attempt.bend <= bend)
+  }
+
   if @bridges_found == 0 { none } else { bend_at(@bridges_found - 1) }
 }
 

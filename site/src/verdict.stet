@@ -13,6 +13,8 @@ pub type Outcome = found | too_few_birds | wandered
 pub data Verdict { outcome: Outcome, touched: Int, span: Int }
 
 pub fn touches(stitches: [Point], bird: Point) -> Bool {
+  claim result == any stitch in stitches { stitch.squared_distance(bird) <= 65 * 65 }
+
   stitches.any(stitch => stitch.is_within(grasp, bird))
 }
 
@@ -62,6 +64,15 @@ pub proof fn a_distant_trace_loses(stitches: [Point], path: [Point]) {
   require every bird in path {
     every stitch in stitches { stitch.squared_distance(bird) > 100 * 100 }
   }
+
+  claim judge(stitches, path).outcome != :found
+}
+
+// Touching every bird is no help to a scribble, with over a quarter of its length far from them.
+pub proof fn a_scribble_loses(stitches: [Point], path: [Point]) {
+  require every stitch in stitches { 0 <= stitch.x <= 1400 and 0 <= stitch.y <= 840 }
+  require 4 * stitches.count(stitch => path.all(bird => stitch.squared_distance(bird) > 85 * 85))
+    > stitches.size
 
   claim judge(stitches, path).outcome != :found
 }

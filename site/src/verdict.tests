@@ -25,6 +25,8 @@ expect judge_level([at(800, 460), at(100, 460)]).outcome == :found
 expect judge_level([at(800, 470), at(100, 470)]).touched == 0
 expect judge([], level_path()).outcome == :too_few_birds
 
+expect not is_astray(at(100, 485), level_path()) and is_astray(at(100, 486), level_path())
+
 // A short detour is forgiven and a long one isn't, unless it's on the bank.
 expect judge_level([at(100, 400), at(800, 400), at(800, 700)]).outcome == :found
 expect judge_level([at(100, 400), at(800, 400), at(800, 800)]).outcome == :wandered
