@@ -75,6 +75,13 @@ test "no bird is any larger, and the river around it is the same as in another s
   expect colors_after(2s, 7, spots, fine) == colors_after(2s, 8, spots, fine)
 }
 
+test "before and after the look, one sky can't be told from another" {
+  set_time_limit(120s)
+  time = each(600ms, 7600ms)
+  heads = first_sky(7).birds[..50].map(bird => spot_on(bird, 20.0, 0.0))
+  expect colors_after(time, 7, heads, 1.0) == colors_after(time, 8, heads, 1.0)
+}
+
 test "the birds all fade in together, and out together" {
   set_time_limit(120s)
   time = each(1400ms, 7000ms)
