@@ -1,4 +1,5 @@
 // Find the Magpie Bridge. README.md says how the files fit together.
+import ./chimes
 import ./dawn_screen { Dawn }
 import ./game
 import ./demo { Demo }
@@ -27,6 +28,9 @@ claim before saved.record_find(pace, bend) {
     given.outcome == :found and pace == ended.pace and bend == ended.sky.bend
   }
 }
+
+// No note is begun while the sound is muted.
+claim before chimes.open_audio() { not saved.is_muted }
 
 view Page() {
   <main class="dark">
