@@ -1,6 +1,7 @@
 import random
 
 import ./bridge { Bend }
+import ./geometry { angle_between }
 import ./sky
 import ./thread { Thread }
 
@@ -69,6 +70,66 @@ test "fewer than one blind guess in a hundred wins" {
   }
 
   expect wins < 6
+}
+
+// Bridges of one bend are somewhat alike, so this is a better guess than a random line.
+test "tracing another sky's bridge wins fewer than one time in twenty" {
+  dealt = paths(each(20, 50, 70, 80), 30)
+  var wins = 0
+  for guess in dealt {
+    stitches = traced(guess)
+    wins += dealt.count(path => path != guess and judge(stitches, path).outcome == :found)
+  }
+
+  expect 20 * wins < 30 * 29
+}
+
+data Chain { places: List<Point>, sharpest_turn: Int }
+
+fn is_gentler(a: Chain, b: Chain) -> Bool { a.sharpest_turn < b.sharpest_turn }
+
+// The chain of neighbors from bank to bank whose sharpest turn is the gentlest.
+fn gentlest_chain(places: [Point]) -> List<Point> {
+  var open = Heap<Chain>(), followed = Set<(Point, Point)>()
+  for start in places.filter(place => place.x <= 70) {
+    for next in neighbors(start, places) {
+      open.push(Chain { places: [start, next], sharpest_turn: 0 }, is_gentler)
+    }
+  }
+
+  loop {
+    chain = open.pop(is_gentler) else panic("the bridge is one such chain")
+    [.., previous, last] = chain.places else panic("a chain begins with two places")
+    if last.x >= 1330 { return chain.places }
+    if followed.has((previous, last)) { continue }
+    followed.add((previous, last))
+    for next in neighbors(last, places) {
+      turn = angle_between(previous.direction_to(last), last.direction_to(next))
+      sharpest_turn = max(chain.sharpest_turn, turn)
+      open.push(Chain { places: chain.places + [next], sharpest_turn }, is_gentler)
+    }
+  }
+}
+
+fn neighbors(place: Point, places: [Point]) -> List<Point> {
+  places.filter(other => other != place and other.is_within(112, place))
+}
+
+// This is where "only direction reveals the bridge" stops, as README.md says. Its birds' places lie
+// on a curve, and at a gentle bend a scattered flock seldom has a smoother one.
+test "a search that ignores every heading finds gentle bridges, but not sharp ones" {
+  (bend, fewest, most): (Bend, Int, Int) =
+    each((20, 28, 30), (30, 10, 24), (40, 0, 6), (50, 0, 0), (60, 0, 0), (70, 0, 0), (80, 0, 0))
+  var rng = random.new(bend), wins = 0
+  for _ in 0..30 {
+    dealt = sky.deal(bend, edit rng)
+
+    // Sorting hides which birds come first in the list.
+    places = dealt.birds.map(bird => bird.at).sorted_by(place => (place.x, place.y))
+    if judge(traced(gentlest_chain(places)), dealt.path()).outcome == :found { wins += 1 }
+  }
+
+  expect fewest <= wins <= most
 }
 
 test "someone who taps from bird to bird is judged only when they've got far enough to win" {
