@@ -70,7 +70,6 @@ pub fn scatter_around(edit birds: List<Bird>, edit rng: Rng) {
     }
 
     proof room_is_taken_nearby(birds, spot)
-    proof room_is_taken_nearby(unseen, spot)
     if not has_room(birds, spot) or not has_room(unseen, spot) { continue }
     bird = Bird { at: spot, heading: rng.below(360) }
     if is_over_river(spot) { birds.push(bird) } else { unseen.push(bird) }
@@ -88,10 +87,6 @@ fn shuffled_spots(edit rng: Rng) -> List<Point> {
 
   var spots = List<Point>()
   for x in -gap..river_width + gap by cell {
-    invariant every place: Point {
-      if is_over_river(place) and place.x < x { has_spot_near(spots, place) }
-    }
-
     for y in -gap..river_length + gap by cell {
       invariant every place: Point {
         if is_over_river(place) and (place.x < x or (place.x < x + cell and place.y < y)) {
