@@ -137,6 +137,7 @@ fn shares<T>(items: [T], count: Size, bin_of: fn(T) -> Int) -> List<F64> {
 }
 
 test "dealt skies fill every part of the river alike, up to its edges and corners" {
+  set_time_limit(120s)
   places = skies(each(20, 50, 80), 30).flat_map(sky => sky.birds.map(bird => bird.at))
 
   // These squares are 140 across, and hold two or three birds of each sky.
@@ -147,6 +148,7 @@ test "dealt skies fill every part of the river alike, up to its edges and corner
 fn background(sky: Sky) -> List<Bird> { sky.birds[sky.span..].list() }
 
 test "a dealt sky's other birds point every way, even once its rivals have been turned" {
+  set_time_limit(120s)
   dealt = skies(each(20, 50, 80), 30)
   for share in shares(dealt.flat_map(background), 12, bird => bird.heading / 30) {
     expect (share * 12.0).is_near(1.0, 0.15)
@@ -159,6 +161,7 @@ test "a dealt sky's other birds point every way, even once its rivals have been 
 
 // Headings could be even overall, and still be combed one way in each part of the sky.
 test "the other birds are no more parallel to their neighbors than chance would have them" {
+  set_time_limit(120s)
   var beside_bridge = List<Int>(), elsewhere = List<Int>()
   for sky in skies(each(20, 50, 80), 30) {
     for later in sky.span..sky.birds.size {

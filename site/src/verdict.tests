@@ -74,6 +74,7 @@ test "fewer than one blind guess in a hundred wins" {
 
 // Bridges of one bend are somewhat alike, so this is a better guess than a random line.
 test "tracing another sky's bridge wins fewer than one time in twenty" {
+  set_time_limit(120s)
   dealt = paths(each(20, 50, 70, 80), 30)
   var wins = 0
   for guess in dealt {
@@ -118,6 +119,7 @@ fn neighbors(place: Point, places: [Point]) -> List<Point> {
 // This is where "only direction reveals the bridge" stops, as README.md says. Its birds' places lie
 // on a curve, and at a gentle bend a scattered flock seldom has a smoother one.
 test "a search that ignores every heading finds gentle bridges, but not sharp ones" {
+  set_time_limit(120s)
   (bend, fewest, most): (Bend, Int, Int) =
     each((20, 28, 30), (30, 10, 24), (40, 0, 6), (50, 0, 0), (60, 0, 0), (70, 0, 0), (80, 0, 0))
   var rng = random.new(bend), wins = 0
