@@ -57,6 +57,14 @@ test "a scribble over the whole sky touches every bird, and loses" {
   }
 }
 
+test "a scribble still loses after rubbing back and forth over three of the birds" {
+  scribble = List.filled_by(24, i => at(i * 60, 840 * (i % 2)))
+  for path in paths(each(20, 50, 80), 6) {
+    rubbing = List.filled_by(600, i => path[5 + 2 * (i % 2)])
+    expect judge(traced(scribble + rubbing), path).outcome == :wandered
+  }
+}
+
 test "fewer than one blind guess in a hundred wins" {
   var rng = random.new(2), wins = 0
   for path in paths(each(20, 50, 80), 6) {
