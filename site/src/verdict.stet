@@ -1,6 +1,7 @@
 // Decides whether a thread follows the bridge.
 import ./flock { is_over_river }
 import ./geometry { Point }
+import ./sky { Sky }
 
 // The thread touches a bird if it passes this close. That's generous, since it's drawn from memory.
 const grasp = 65
@@ -75,4 +76,18 @@ pub proof fn a_scribble_loses(stitches: [Point], path: [Point]) {
     > stitches.size
 
   claim judge(stitches, path).outcome != :found
+}
+
+// Nothing else in a thread makes up for wandering as far as the river is wide, which is 117
+// stitches. So a scribble can't be saved by going over a few known birds again and again.
+pub proof fn a_long_detour_loses(stitches: [Point], sky: Sky) {
+  require stitches.count(stitch => is_lost_in_flock(stitch, sky.path())) >= 117
+
+  claim judge(stitches, sky.path()).outcome != :found
+}
+
+spec fn is_lost_in_flock(stitch: Point, path: [Point]) -> Bool {
+  0 <= stitch.x <= 1400
+    and 0 <= stitch.y <= 840
+    and path.all(bird => stitch.squared_distance(bird) > 85 * 85)
 }
