@@ -9,6 +9,10 @@ const grasp = 65
 // A stitch is astray if it's further than this from every bird of the bridge.
 const leeway = 85
 
+// The most stitches that may be astray, for each bird of the bridge. A trace lays seven to nine for
+// each, so this is about the quarter that's forgiven in a thread which crosses just once.
+const most_astray_per_bird = 3
+
 pub type Outcome = found | too_few_birds | wandered
 
 pub data Verdict { outcome: Outcome, touched: Int, span: Int }
@@ -25,18 +29,23 @@ fn is_astray(stitch: Point, path: [Point]) -> Bool {
 }
 
 // The bridge is found if the thread touches three quarters of its birds, and no more than a quarter
-// of the thread is astray. The second rule is what stops a scribble over the whole sky.
+// of the thread is astray. The second rule is what stops a scribble over the whole sky. It has a
+// limit that's set by the bridge too, since a player can make the thread as long as they like.
 pub fn judge(stitches: [Point], path: [Point]) -> Verdict {
   claim result.span == path.size and result.touched == path.count(bird => touches(stitches, bird))
+
+  spec strays = stitches.count(stitch => is_astray(stitch, path))
   claim (result.outcome == :found)
     == (4 * result.touched >= 3 * path.size
-      and 4 * stitches.count(stitch => is_astray(stitch, path)) <= stitches.count(is_over_river))
+      and 4 * strays <= stitches.count(is_over_river)
+      and strays <= 3 * path.size)
 
   touched = path.count(bird => touches(stitches, bird))
   astray = stitches.count(stitch => is_astray(stitch, path))
   outcome: Outcome = if 4 * touched < 3 * path.size {
     :too_few_birds
-  } else if 4 * astray > stitches.count(is_over_river) {
+  } else if 4 * astray > stitches.count(is_over_river)
+      or astray > most_astray_per_bird * path.size {
     :wandered
   } else {
     :found

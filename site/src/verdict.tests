@@ -33,6 +33,13 @@ expect judge_level([at(100, 400), at(800, 400), at(800, 700)]).outcome == :found
 expect judge_level([at(100, 400), at(800, 400), at(800, 800)]).outcome == :wandered
 expect judge_level([at(-20, 0), at(-20, 800), at(-20, 400), at(800, 400)]).outcome == :found
 
+// Going over the bridge again makes room for 24 stray stitches, at three a bird, and no more.
+fn judge_retraced(detour: Int) -> Verdict {
+  judge_level([at(800, 400), at(100, 400), at(800, 400), at(800, 400 + detour)])
+}
+
+expect judge_retraced(372).outcome == :found and judge_retraced(384).outcome == :wandered
+
 fn paths(bend: Bend, count: Size) -> List<List<Point>> {
   var rng = random.new(bend), dealt = List<List<Point>>()
   for _ in 0..count { dealt.push(sky.deal(bend, edit rng).path()) }
