@@ -14,6 +14,9 @@ var audio: AudioContext? = none
 // The notes that are still to come pass through this, so that they can all be cut off.
 var outlet: GainNode? = none
 
+// While the sound is muted, no note has a way to the speakers, however early it was queued.
+tested claim if saved.is_muted { @outlet is none }
+
 // A run up the scale as the bridge lights, and a chord as the stars meet.
 pub fn play_find() {
   for step in 0..8 { ring(step, 0.1 + 0.12 * F64(step), 0.07) }

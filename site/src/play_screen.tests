@@ -51,3 +51,18 @@ test "a link with a night that can't be read still gives a game" {
   click_and_wait_for_moon(tab, "Begin")
   expect headline(tab) == "Trace the bridge from bank to bank."
 }
+
+// The chord for the stars' meeting is still four seconds off. chimes.stet's claim does the
+// listening.
+test "muting cuts off the notes that are still to come, whichever tab it's done in" {
+  tab = start_game()
+  trace_through(tab, sky_after([]).path())
+  if each(true, false) {
+    tab.click("Mute")
+  } else {
+    tab.store(:local, "magpie-bridge.settings", `{"is_muted":true}`)
+  }
+
+  wait(1s)
+  expect tab.is_visible("Unmute")
+}
