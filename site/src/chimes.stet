@@ -28,6 +28,13 @@ pub fn play_miss() {
   ring(-3, 0.3, 0.1)
 }
 
+// Another tab can mute the sound too, so this follows the setting and not the button.
+task hush_when_muted {
+  run while saved.is_muted
+
+  hush()
+}
+
 pub fn hush() {
   if @outlet is some(outlet) { outlet.disconnect() }
   @outlet = none

@@ -1,7 +1,6 @@
 // The words and buttons above and below a sky that's being played.
 import icons { Icon }
 
-import ./chimes
 import ./game
 import ./night { Night, bend_at, bend_count, lantern_count }
 import ./round { Round }
@@ -38,15 +37,10 @@ view Lanterns(lit: Int) {
 }
 
 view SoundButton() {
-  fn toggle() {
-    saved.toggle_mute()
-    chimes.hush()
-  }
-
   <button
     class="sound"
     aria-label={if saved.is_muted { "Unmute" } else { "Mute" }}
-    on.click={toggle()}
+    on.click={saved.toggle_mute()}
   >
     <Icon name={if saved.is_muted { icons.volume_x } else { icons.volume_2 }}/>
   </button>
