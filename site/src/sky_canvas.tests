@@ -1,8 +1,8 @@
 import test_tabs { BrowserTab, wait }
 
 import ./player {
-  canvas, click_and_wait_for_moon, colors_at, detail, headline, open_game, sky_after, start_game,
-  trace_through,
+  canvas, click_and_wait_for_moon, colors_at, detail, drag_through, frame_of, headline, open_game,
+  sky_after, start_game, trace_through,
 }
 
 with test_tabs
@@ -77,4 +77,17 @@ test "a window that's resized in the middle of a trace keeps the thread in its p
   expect colors_at(tab, [path[0]]).all(color => color.r > 220 and color.g < 90)
   trace_through(tab, path[10..])
   expect detail(tab) == "You followed {path.size} of its {path.size} birds."
+}
+
+// A context menu or another window can swallow the release. All that the page hears then is that
+// it has lost the pointer.
+test "a pointer that's been taken away draws no more, and its thread is kept" {
+  tab = start_game()
+  drag_through(tab, [Point { x: 100, y: 300 }, Point { x: 300, y: 300 }])
+  tab.fire_event(canvas(), each("lostpointercapture", "pointercancel"))
+  (x, y) = frame_of(tab).to_window(Point { x: 700, y: 300 })
+  tab.point_at(canvas(), x, y)
+  wait(400ms)
+  colors = colors_at(tab, [Point { x: 200, y: 300 }, Point { x: 500, y: 300 }])
+  expect colors.map(color => color.r > 220 and color.g < 90) == [true, false]
 }
