@@ -25,6 +25,7 @@ pub view SkyCanvas() {
     on.pointermove={game.drag(event.id, place_of(event))}
     on.pointerup={game.release(event.id)}
     on.pointercancel={game.interrupt(event.id)}
+    on.lostpointercapture={game.interrupt(event.id)}
     on.contextmenu={if game.can_trace { event.prevent_default() }}
   ></canvas>
   <div id="stage"></div>
