@@ -1,7 +1,7 @@
-import test_tabs { css, wait }
+import test_tabs { BrowserTab, css, wait }
 
 import ./player {
-  click_and_wait_for_moon, headline, open_game, sky_after, start_game, trace_through,
+  click_and_wait_for_moon, headline, lanterns, open_game, sky_after, start_game, trace_through,
 }
 
 with test_tabs
@@ -65,4 +65,28 @@ test "muting cuts off the notes that are still to come, whichever tab it's done 
 
   wait(1s)
   expect tab.is_visible("Unmute")
+}
+
+fn buttons_fit(tab: BrowserTab, width: Int) -> Bool {
+  tab.bounding_boxes(css("button, .paces")).all(box => 0.0 <= box.x <= F64(width) - box.width)
+}
+
+test "on every screen, the buttons fit across the window" {
+  set_time_limit(120s)
+  (width, height) = each((320, 568), (360, 640), (568, 320), (660, 375))
+  tab = open_game(width, height)
+  expect buttons_fit(tab, width)
+  click_and_wait_for_moon(tab, "Begin")
+  for _ in 0..3 {
+    expect buttons_fit(tab, width)
+    tab.click("I can’t find it")
+    wait(1200ms)
+    expect buttons_fit(tab, width)
+    click_and_wait_for_moon(
+      tab,
+      if lanterns(tab) > 0 { "Try another at 20°" } else { "See the dawn" },
+    )
+  }
+
+  expect buttons_fit(tab, width) and not tab.overflows_horizontally(css(".dawn"))
 }
