@@ -56,3 +56,7 @@ button {
 button:enabled:hover { background: #27307a; }
 button.primary { border-color: transparent; background: var(--gold); color: #201500; font-weight: 600; }
 button.primary:enabled:hover { background: #ffdf9f; }
+
+@media (max-width: 22rem) {
+  button { padding-inline: 0.55rem; }
+}

@@ -43,3 +43,7 @@ h1 {
   .invitation p { display: none; }
   .story p { font-size: 0.875rem; line-height: 1.35; }
 }
+
+@media (max-width: 22rem) {
+  .paces button { padding-inline: 0.4rem; }
+}
