@@ -131,22 +131,55 @@ fn neighbors(place: Point, places: [Point]) -> List<Point> {
   places.filter(other => other != place and other.is_within(112, place))
 }
 
+// Sorting hides which birds come first in the list.
+fn places_in(dealt: Sky) -> List<Point> {
+  dealt.birds.map(bird => bird.at).sorted_by(place => (place.x, place.y))
+}
+
 // This is where "only direction reveals the bridge" stops, as README.md says. Its birds' places lie
 // on a curve, and at a gentle bend a scattered flock seldom has a smoother one.
-test "a search that ignores every heading finds gentle bridges, but not sharp ones" {
+test "a search for the smoothest chain of places finds gentle bridges, but not sharp ones" {
   set_time_limit(120s)
   (bend, fewest, most): (Bend, Int, Int) =
     each((20, 28, 30), (30, 10, 24), (40, 0, 6), (50, 0, 0), (60, 0, 0), (70, 0, 0), (80, 0, 0))
   var rng = random.new(bend), wins = 0
   for _ in 0..30 {
     dealt = sky.deal(bend, edit rng)
-
-    // Sorting hides which birds come first in the list.
-    places = dealt.birds.map(bird => bird.at).sorted_by(place => (place.x, place.y))
-    if judge(traced(gentlest_chain(places)), dealt.path()).outcome == :found { wins += 1 }
+    if judge(traced(gentlest_chain(places_in(dealt))), dealt.path()).outcome == :found { wins += 1 }
   }
 
   expect fewest <= wins <= most
+}
+
+// Carries `chain` on to the far bank, by neighbors, with every turn within 4 degrees of `bend`.
+fn steady_chain(chain: List<Point>, places: [Point], bend: Bend) -> List<Point>? {
+  last = chain[chain.size - 1]
+  if last.x >= 1330 { return chain }
+  for next in neighbors(last, places) {
+    if chain.has(next) { continue }
+    if chain is [.., previous, _] {
+      turn = angle_between(previous.direction_to(last), last.direction_to(next))
+      if (turn - bend).abs() > 4 { continue }
+    }
+
+    if steady_chain(chain + [next], places, bend) is some(whole) { return whole }
+  }
+
+  none
+}
+
+// This records a gap that README.md puts to the owner. It isn't a rule to keep.
+test "a search for places that turn by the sky's bend finds the bridge at every bend" {
+  set_time_limit(120s)
+  bend: Bend = each(20, 30, 40, 50, 60, 70, 80)
+  var rng = random.new(bend)
+  for _ in 0..10 {
+    dealt = sky.deal(bend, edit rng)
+    places = places_in(dealt)
+    starts = places.filter(place => place.x <= 70)
+    chains = starts.filter_map(start => steady_chain([start], places, bend))
+    expect judge(traced(chains[0]), dealt.path()).outcome == :found
+  }
 }
 
 test "someone who taps from bird to bird is judged only when they've got far enough to win" {
