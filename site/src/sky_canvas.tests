@@ -1,11 +1,15 @@
 import test_tabs { BrowserTab, wait }
 
+import ./night { Night }
 import ./player {
-  canvas, click_and_wait_for_moon, colors_at, detail, drag_through, frame_of, headline, open_game,
-  sky_after, start_game, trace_through,
+  canvas, click_and_wait_for_moon, colors_at, detail, drag_through, frame_of, headline, lanterns,
+  open_game, sky_after, start_game, trace_through,
 }
 
 with test_tabs
+
+const tracing = "Trace the bridge from bank to bank."
+const across = "Your thread reaches both banks."
 
 // Presses the arrow keys until the needle is as near to `to` as it can be, and returns its place.
 fn steer(tab: BrowserTab, from: Point, to: Point) -> Point {
@@ -90,4 +94,48 @@ test "a pointer that's been taken away draws no more, and its thread is kept" {
   wait(400ms)
   colors = colors_at(tab, [Point { x: 200, y: 300 }, Point { x: 500, y: 300 }])
   expect colors.map(color => color.r > 220 and color.g < 90) == [true, false]
+}
+
+fn from_left(path: [Point]) -> List<Point> {
+  if path[0].x < 700 { path.list() } else { path.reversed() }
+}
+
+// A night whose first bridge has its last two birds both at the right bank, and that bridge.
+fn night_with_two_birds_ashore() -> (Int, List<Point>) {
+  for night in 7..100 {
+    path = from_left(Night(night).deal()?.path() else continue)
+    if path[path.size - 2].x >= 1322 { return (night, path) }
+  }
+
+  panic("none of these nights has such a bridge")
+}
+
+test "someone who taps every bird isn't judged until they cross" {
+  (night, path) = night_with_two_birds_ashore()
+  tab = open_game()
+  tab.visit("/?night={night}")
+  click_and_wait_for_moon(tab, "Begin")
+  for i, bird in path {
+    trace_through(tab, [bird])
+    expect headline(tab) == if i < path.size - 2 { tracing } else { across }
+  }
+
+  expect detail(tab) == "Press Cross here, carry on, or start over."
+  tab.click("Cross here")
+  expect detail(tab) == "You followed {path.size} of its {path.size} birds."
+}
+
+test "a finger that slips a little has still only tapped, and can start over" {
+  tab = open_game(1280, 800)
+  click_and_wait_for_moon(tab, "Begin")
+  for (bank, slip) in [(0, 0.0), (1400, 3.0)] {
+    (x, y) = frame_of(tab).to_window(Point { x: bank, y: 400 })
+    tab.finger_down(canvas(), x, y)
+    tab.finger_move(canvas(), x + slip, y)
+    tab.finger_up()
+  }
+
+  expect headline(tab) == across and lanterns(tab) == 3
+  tab.click("Start over")
+  expect headline(tab) == tracing and tab.is_visible("I can’t find it")
 }
