@@ -95,6 +95,8 @@ pub fn move_needle(right: Int, down: Int, is_upright: Bool) {
 
 // This does what a tap at the needle would. If the needle isn't showing, it just appears.
 pub fn tie_at_needle() {
+  claim never uses Round.end
+
   if @needle is some(at) and edit @screen is :playing(round) { round.begin_stroke(at) }
   @needle = @needle else first_place
   end_if_across()

@@ -1,3 +1,4 @@
+import random
 import test_tabs { BrowserTab, wait }
 
 import ./night { Night }
@@ -138,4 +139,30 @@ test "a finger that slips a little has still only tapped, and can start over" {
   expect headline(tab) == across and lanterns(tab) == 3
   tab.click("Start over")
   expect headline(tab) == tracing and tab.is_visible("I can’t find it")
+}
+
+// Each tap wobbles for much further than half a bird in all, but never gets that far from its
+// start.
+test "no run of taps and ties gives a verdict, in moonlight or in the dark" {
+  set_time_limit(120s)
+  (seed, width, height, delay) = each((1, 900, 620, 0s), (2, 390, 800, 7s))
+  tab = open_game(width, height)
+  click_and_wait_for_moon(tab, "Begin")
+  wait(delay)
+  var rng = random.new(seed), steps_across = 0
+  for _ in 0..24 {
+    if rng.chance(0.3) {
+      tab.press(["left", "right", "up", "down"][rng.below(4)])
+      tab.press("space")
+    } else {
+      var tap: List<Point> = [Point { x: 700 * rng.below(3), y: rng.between(50, 790) }]
+      for _ in 0..rng.below(4) { tap.push(tap[0].moved(33.0, F64(rng.below(360)))) }
+      trace_through(tab, tap)
+    }
+
+    expect tab.is_visible("Cross here") and lanterns(tab) == 3
+    if headline(tab) == across { steps_across += 1 }
+  }
+
+  expect steps_across >= 12
 }
