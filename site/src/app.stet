@@ -7,6 +7,7 @@ import ./night { Night }
 import ./paint/magpie { Magpie }
 import ./paint/painter { Painter }
 import ./play_screen { Prompt, StatusBar }
+import ./press { Press }
 import ./round { Round }
 import ./saved
 import ./sky_canvas { SkyCanvas }
@@ -16,6 +17,12 @@ import ./title_screen { Invitation, Story }
 claim never uses Round.new except [game.next_sky, Demo.new]
 claim never uses Magpie.paint except [Painter.paint]
 claim never uses Painter.paint except [sky_canvas.paint]
+
+// A round is ended only by its button, by a key, or by letting go of a press that wasn't a tap.
+claim never uses Round.end except [game.end_round, Demo.advance]
+claim never uses game.end_round except [Prompt, game.end_if_threaded, game.end_if_across]
+claim never uses game.end_if_threaded except [sky_canvas.hear_key]
+claim before game.end_if_across() { Press.is_tap(_) returned false }
 
 // The night records only a verdict that a round has just given.
 claim before Night.record(_, recorded, _) {

@@ -106,6 +106,7 @@ test "a thread can be left, and carried on from either end" {
   expect headline(tab) == tracing
   expect colors_at(tab, [path[6]]).all(color => color.r > 220 and color.g < 90)
   for bird in reverse path[..6] { trace_through(tab, [bird]) }
+  tab.click("Cross here")
   expect headline(tab) == holds
 }
 

@@ -6,6 +6,7 @@ import ./demo { Demo }
 import ./geometry { Point }
 import ./needle { first_place, moved }
 import ./night { Night, NightNumber }
+import ./press { Press }
 import ./round { Pace, Round }
 import ./saved
 
@@ -30,7 +31,7 @@ tested claim if @screen is :playing(round) {
 }
 
 // The finger or mouse that's tracing. Any other is ignored until this one is lifted.
-var pointer: Int? = none
+var pointer: Press? = none
 
 // A link such as ?night=42 asks for that night's skies.
 fn invited_night() -> NightNumber? { NightNumber.of(try (try router.query("night")).to_int()) }
@@ -63,14 +64,15 @@ pub fn advance(milliseconds: u16, is_calm: Bool) {
 }
 
 pub fn press(id: Int, at: Point) {
-  if (@pointer else id) != id { return }
-  @pointer = id
+  if (@pointer?.id else id) != id { return }
+  @pointer = Press(id, at)
   @needle = none
   if edit @screen is :playing(round) { round.begin_stroke(at) }
 }
 
 pub fn drag(id: Int, to: Point) {
-  if @pointer != id { return }
+  if @pointer?.id != id { return }
+  if edit @pointer is some(held) { held.move_to(to) }
 
   // A pointer that was already down when the moon came out begins its stroke here.
   if edit @screen is :playing(round) {
@@ -79,14 +81,15 @@ pub fn drag(id: Int, to: Point) {
 }
 
 pub fn release(id: Int) {
-  if @pointer != id { return }
+  held = @pointer else return
+  if held.id != id { return }
   @pointer = none
-  end_if_across()
+  if not held.is_tap() { end_if_across() }
 }
 
 // The browser took the pointer away, so the thread is kept but isn't judged.
 pub fn interrupt(id: Int) {
-  if @pointer == id { @pointer = none }
+  if @pointer?.id == id { @pointer = none }
 }
 
 pub fn move_needle(right: Int, down: Int, is_upright: Bool) {
@@ -99,10 +102,14 @@ pub fn tie_at_needle() {
 
   if @needle is some(at) and edit @screen is :playing(round) { round.begin_stroke(at) }
   @needle = @needle else first_place
-  end_if_across()
 }
 
-fn end_if_across() {
+// Unlike the button, the key for crossing never gives up.
+pub fn end_if_threaded() {
+  if @screen is :playing(round) and not round.thread.is_empty() { end_round() }
+}
+
+pub fn end_if_across() {
   if @screen is :playing(round) and round.thread.reaches_across() { end_round() }
 }
 

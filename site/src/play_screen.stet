@@ -104,6 +104,8 @@ fn words_for(round: Round) -> (Text, Text) {
   match round.stage {
     :waiting =>
       ("The magpies are gathering…", "This bridge bends about {round.sky.bend}° at every bird.")
+    :moonlit | :dark if round.thread.reaches_across() =>
+      ("Your thread reaches both banks.", "Press Cross here, carry on, or start over.")
     :moonlit => ("Trace the bridge from bank to bank.", "Its birds line up head to tail.")
     :dark => ("The moon has gone.", "Finish from memory. There’s no hurry now.")
     :ended(verdict) => words_for_verdict(verdict, round.thread.is_empty())

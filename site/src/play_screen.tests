@@ -1,5 +1,6 @@
 import test_tabs { BrowserTab, css, wait }
 
+import ./geometry { Point }
 import ./player {
   click_and_wait_for_moon, headline, lanterns, open_game, sky_after, start_game, trace_through,
 }
@@ -89,4 +90,15 @@ test "on every screen, the buttons fit across the window" {
   }
 
   expect buttons_fit(tab, width) and not tab.overflows_horizontally(css(".dawn"))
+}
+
+test "saying that the thread reaches across moves neither the sky nor the buttons" {
+  (width, height) = each((320, 568), (660, 375))
+  tab = open_game(width, height)
+  click_and_wait_for_moon(tab, "Begin")
+  trace_through(tab, [Point { x: 0, y: 400 }])
+  places = tab.bounding_boxes(css("#stage, button"))
+  trace_through(tab, [Point { x: 1400, y: 400 }])
+  expect headline(tab) == "Your thread reaches both banks."
+  expect tab.bounding_boxes(css("#stage, button")) == places
 }

@@ -16,7 +16,7 @@ pub view SkyCanvas() {
   <canvas
     id="sky"
     role="application"
-    aria-label="A flock of magpies. The arrow keys move a needle, and Space ties the thread to it."
+    aria-label="A flock of magpies. The arrow keys move a needle, Space ties the thread to it, and Enter crosses."
     tabindex={if game.can_trace { 0 } else { -1 }}
     autofocus={game.can_trace}
     on.keydown={hear_key(event)}
@@ -40,6 +40,7 @@ fn hear_key(event: KeyEvent) {
     "ArrowUp" => game.move_needle(0, -1, is_upright)
     "ArrowDown" => game.move_needle(0, 1, is_upright)
     " " => game.tie_at_needle()
+    "Enter" => game.end_if_threaded()
     else => return
   }
 

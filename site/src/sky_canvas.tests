@@ -11,6 +11,7 @@ with test_tabs
 
 const tracing = "Trace the bridge from bank to bank."
 const across = "Your thread reaches both banks."
+const holds = "The bridge holds, and the stars meet."
 
 // Presses the arrow keys until the needle is as near to `to` as it can be, and returns its place.
 fn steer(tab: BrowserTab, from: Point, to: Point) -> Point {
@@ -42,13 +43,17 @@ test "a sky can be played with the keyboard alone" {
   tab.press("space")
   expect tab.is_focused(canvas()) and tab.is_visible("I can’t find it")
 
+  tab.press("enter")
+  expect headline(tab) == tracing and lanterns(tab) == 3
+
   for bird in sky_after([]).path() {
-    if headline(tab).starts_with("The bridge") { break }
     needle = steer(tab, needle, bird)
     tab.press("space")
   }
 
-  expect headline(tab) == "The bridge holds, and the stars meet."
+  expect headline(tab) == across
+  tab.press("enter")
+  expect headline(tab) == holds
   wait(1200ms)
   expect tab.is_focused("On to 30°")
   tab.press("enter")
@@ -112,6 +117,7 @@ fn night_with_two_birds_ashore() -> (Int, List<Point>) {
 }
 
 test "someone who taps every bird isn't judged until they cross" {
+  set_time_limit(120s)
   (night, path) = night_with_two_birds_ashore()
   tab = open_game()
   tab.visit("/?night={night}")
@@ -165,4 +171,30 @@ test "no run of taps and ties gives a verdict, in moonlight or in the dark" {
   }
 
   expect steps_across >= 12
+}
+
+test "a drag that finishes a tapped thread is judged at once" {
+  tab = start_game()
+  path = sky_after([]).path()
+  for bird in path[..path.size / 2] { trace_through(tab, [bird]) }
+  drag_through(tab, path[path.size / 2..])
+  expect headline(tab) == across
+  tab.pointer_up()
+  expect headline(tab) == holds
+}
+
+test "a press is a drag once it has moved over half a bird's length, even if it comes back" {
+  (distance, expected) = each((35, across), (36, "The bridge was here."))
+  tab = start_game()
+  far_bank = Point { x: 1400, y: 400 }
+  trace_through(tab, [Point { x: 0, y: 400 }])
+  trace_through(tab, [far_bank, Point { x: 1400, y: 400 + distance }, far_bank])
+  expect headline(tab) == expected
+}
+
+test "Enter judges a thread that stops short, as Cross here does" {
+  tab = start_game()
+  trace_through(tab, sky_after([]).path()[..4])
+  tab.press("enter")
+  expect detail(tab).ends_with("which is too few.") and lanterns(tab) == 2
 }

@@ -20,7 +20,7 @@ pub view Invitation() {
   <footer class="invitation">
     <PacePicker/>
     <button class="primary" autofocus on.click={game.next_sky()}>"Begin"</button>
-    <p>"Drag along the birds, tap them in turn, or use the arrow keys and Space."</p>
+    <p>"Drag along the birds, tap them in turn, or use the arrow keys, Space and Enter."</p>
   </footer>
 }
 

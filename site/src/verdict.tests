@@ -182,7 +182,7 @@ test "a search for places that turn by the sky's bend finds the bridge at every 
   }
 }
 
-test "someone who taps from bird to bird is judged only when they've got far enough to win" {
+test "someone who taps from bird to bird is told to cross only when that would win" {
   for path in paths(each(20, 50, 80), 20) {
     for birds in [path, path.reversed()] {
       var thread = Thread()
