@@ -65,3 +65,25 @@ test "a link deals the skies that it always has" {
 test "the order of the finds and misses doesn't change the next sky" {
   expect played([true, false, true]).deal() == played([false, true, true]).deal()
 }
+
+// The most birds in a row whose headings are each within 10 degrees of the one before.
+fn longest_band(headings: [Int]) -> Int {
+  var band = 1, longest = 1
+  for i in 1..headings.size {
+    band = if (headings[i] - headings[i - 1] + 10).floor_mod(360) <= 20 { band + 1 } else { 1 }
+    longest = max(longest, band)
+  }
+
+  longest
+}
+
+expect longest_band([0, 2, 359, 1, 80]) == 4 and longest_band([0, 2, 359, 1, 11]) == 5
+
+test "no bridge of a perfect night has five parallel birds in a row" {
+  var night = Night(each(11, 4, 6, 7))
+  for _ in 0..7 {
+    dealt = night.deal() else panic("the night is over")
+    expect longest_band(dealt.birds[..dealt.span].map(bird => Int(bird.heading))) <= 4
+    night.record(Verdict { outcome: :found, touched: 0, span: 0 }, [])
+  }
+}
