@@ -64,6 +64,15 @@ pub proof fn bridge_has_its_shape(sky: Sky) {
   }
 }
 
+// No five birds of the bridge fly side by side, each within 10 degrees of the one before.
+pub proof fn bridge_has_no_band(sky: Sky, first: Int) {
+  require 0 <= first and first + 5 <= sky.span
+
+  claim any i in first + 1..first + 5 {
+    10 < (sky.birds[i].heading - sky.birds[i - 1].heading).abs() < 350
+  }
+}
+
 // A magpie reaches 35 from its middle, so no two overlap, however they're turned.
 pub proof fn birds_keep_apart(sky: Sky, i: Int, j: Int) {
   require 0 <= i < j < sky.birds.size
