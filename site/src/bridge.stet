@@ -16,6 +16,12 @@ pub const shore = 70
 pub const fewest_birds = 14
 pub const most_birds = 30
 
+// Two birds are parallel if their headings differ by at most this many degrees.
+const parallel = 10
+
+// More parallel birds in a row than this would show at once, with nothing to join up.
+const longest_band = 4
+
 // A bridge swings through a band at least this broad, so that a straight guess seldom wins.
 const least_swing = 280.0
 
@@ -42,6 +48,18 @@ pub fn is_bridge(birds: [Bird], bend: Bend) -> Bool {
     and joins_banks(birds[0].at, birds[birds.size - 1].at, shore)
     and is_chain(birds, bend)
     and bends_by(birds, bend)
+    and not has_long_band(birds)
+}
+
+fn has_long_band(birds: [Bird]) -> Bool {
+  any end in 0..=birds.size { ends_in_band(birds[..end], longest_band + 1) }
+}
+
+// Whether the last `count` birds make a row in which each is parallel to the one before.
+pub fn ends_in_band(birds: [Bird], count: Size) -> Bool {
+  count <= birds.size and every i in birds.size - count + 1..birds.size {
+    angle_between(birds[i - 1].heading, birds[i].heading) <= parallel
+  }
 }
 
 pub fn joins_banks(a: Point, b: Point, margin: Int) -> Bool {
@@ -70,14 +88,14 @@ pub fn wander(bend: Bend, edit rng: Rng) -> List<Bird>? {
 
 fn walk(bend: Bend, edit rng: Rng) -> List<Bird>? {
   var birds = List<Bird>()
-  var at = Point { x: rng.between(0, shore), y: rng.between(verge, river_length - verge) }
+  var at = Point { x: rng.between(0, shore), y: 0 }
   var course = F64(rng.between(-60, 60))
   var side = 1.0
-  while birds.size < most_birds and verge <= at.y <= river_length - verge {
-    side = choose_side(side, course, bend, edit rng)
+  while birds.size < most_birds {
+    side = try choose_side(side, course, bend, ends_in_band(birds, longest_band), edit rng)
     swerve = side * F64(bend + rng.between(1 - wobble, wobble - 1))
     birds.push(Bird { at, heading: direction_of(course + swerve / 2.0) })
-    if at.x >= river_width - shore { return birds }
+    if at.x >= river_width - shore { return slid_onto_river(birds, edit rng) }
     course += swerve
     at = at.moved(step_length(edit rng), course)
   }
@@ -85,12 +103,21 @@ fn walk(bend: Bend, edit rng: Rng) -> List<Bird>? {
   none
 }
 
-// The walk prefers to keep curling the same way, and more so at sharp bends, since the birds of a
-// zigzag would all be parallel, and would stand out even to someone who couldn't join them up. It
-// never turns far back.
-fn choose_side(last_side: F64, course: F64, bend: Bend, edit rng: Rng) -> F64 {
-  side = if rng.chance(0.7 + F64(bend) / 350.0) { last_side } else { -last_side }
-  if (course + side * F64(bend)).abs() > 65.0 + 0.65 * F64(bend) { -side } else { side }
+// A walk is placed only once its shape is known, so that few are lost over the ends of the river.
+fn slid_onto_river(birds: [Bird], edit rng: Rng) -> List<Bird>? {
+  heights = birds.map(bird => bird.at.y)
+  (least, most) = (verge - (try heights.min()), river_length - verge - (try heights.max()))
+  if least > most { return none }
+  shift = rng.between(least, most)
+  birds.map(bird => Bird { ..bird, at: Point { x: bird.at.x, y: bird.at.y + shift } })
+}
+
+// Changing sides leaves a bird parallel to the one before. So the walk prefers to keep curling the
+// same way, and has to at the end of a band. It gives up rather than turn far back.
+fn choose_side(last_side: F64, course: F64, bend: Bend, must_curl: Bool, edit rng: Rng) -> F64? {
+  side = if must_curl or rng.chance(0.6) { last_side } else { -last_side }
+  if (course + side * F64(bend)).abs() <= 65.0 + 0.65 * F64(bend) { return side }
+  if must_curl { none } else { -side }
 }
 
 // As between neighbors in a scattered flock, short steps are more common than long ones.

@@ -21,17 +21,36 @@ fn zigzag() -> List<Bird> {
   List.filled_by(17, i => bird(20 + 85 * i, 400 + 31 * (i % 2), 0))
 }
 
-expect is_bridge(zigzag(), 40)
-expect is_bridge(zigzag(), 36) and is_bridge(zigzag(), 44)
-expect not is_bridge(zigzag(), 35) and not is_bridge(zigzag(), 45)
-expect not is_bridge(zigzag(), 50)
-expect not is_bridge(zigzag()[1..], 40)
-expect not is_bridge(zigzag()[..16], 40)
+// It keeps every rule but one, since all of its birds are parallel.
+expect is_chain(zigzag(), 40) and bends_by(zigzag(), 40) and not is_bridge(zigzag(), 40)
+
+fn flying(headings: [Int]) -> List<Bird> { headings.map(heading => bird(0, 0, heading)) }
+
+expect not has_long_band(flying([0, 2, 359, 1, 80]))
+expect has_long_band(flying([0, 2, 359, 1, 11]))
+expect not has_long_band(flying([0, 2, 359, 1, 12]))
+expect has_long_band(flying([90, 340, 350, 0, 10, 20, 90]))
+expect not has_long_band(flying([0, 0, 0, 0, 80, 80, 80, 80])) and not has_long_band([])
+
+// This wave's steps go level, 40 degrees down, level, and 40 degrees up.
+fn wave() -> List<Bird> {
+  List.filled_by(19, i => {
+    (x, y, heading) = [(7, 400, 340), (92, 400, 20), (161, 458, 20), (246, 458, 340)][i % 4]
+    bird(x + 308 * (i / 4), y, heading)
+  })
+}
+
+expect is_bridge(wave(), 40)
+expect is_bridge(wave(), 36) and is_bridge(wave(), 44)
+expect not is_bridge(wave(), 35) and not is_bridge(wave(), 45)
+expect not is_bridge(wave(), 50)
+expect not is_bridge(wave()[1..], 40)
+expect not is_bridge(wave()[..18], 40)
 expect not is_bridge([], 40)
 
 test "one bird that's missing or turned breaks a bridge" {
-  at = each(1..16)
-  var birds = zigzag()
+  at = each(1..18)
+  var birds = wave()
   birds[at].heading = 90
   expect not is_bridge(birds, 40)
   _ = birds.remove(at)

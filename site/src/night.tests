@@ -52,13 +52,13 @@ fn fingerprints() -> List<Text> {
 // If this fails, links that people have already shared now lead to other skies.
 test "a link deals the skies that it always has" {
   expect fingerprints().chunks(3).map(retries => retries.join(" ")) == [
-    "76c08a 291166 8c8a8e",
-    "0830c8 14a645 c1fd95",
-    "f2b7df 7d3b5c 950021",
-    "0437a1 f29019 5d488d",
-    "1eb1e8 9e49b7 43328e",
-    "def5d8 2821f8 9a3cec",
-    "e997fa eda776 733433",
+    "725341 7c00e8 6fa6bd",
+    "be63b6 421f59 317c92",
+    "75fd37 d0363b 11c1ac",
+    "eb6b60 1689e7 bafeff",
+    "4ac5ab f7a573 dccdc9",
+    "c0dc82 8effa7 a8e46c",
+    "04679f 3b7c5c ff7fd6",
   ]
 }
 

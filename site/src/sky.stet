@@ -71,6 +71,8 @@ pub proof fn bridge_has_no_band(sky: Sky, first: Int) {
   claim any i in first + 1..first + 5 {
     10 < (sky.birds[i].heading - sky.birds[i - 1].heading).abs() < 350
   }
+
+  prove not bridge.ends_in_band(sky.birds[..sky.span][..first + 5], 5)
 }
 
 // A magpie reaches 35 from its middle, so no two overlap, however they're turned.
