@@ -100,6 +100,21 @@ test "tracing another sky's bridge wins fewer than one time in twenty" {
   expect 20 * wins < 30 * 29
 }
 
+// A search tuned this broad zigzag to win at 80 degrees.
+const tuned_guess = [
+  (101, 488), (67, 643), (58, 696), (257, 658), (241, 624), (199, 585), (222, 478), (374, 582),
+  (377, 604), (367, 433), (497, 574), (592, 391), (495, 417), (610, 539), (633, 427), (702, 519),
+  (667, 425), (724, 395), (777, 431), (804, 433), (812, 469), (700, 343), (698, 326), (761, 416),
+  (655, 435), (824, 381), (834, 374), (816, 305), (929, 422), (900, 281), (1023, 381), (1019, 216),
+  (1074, 225), (1145, 390), (1186, 166), (1328, 147), (1313, 233), (1305, 266), (1278, 336),
+]
+
+test "a shape that's tuned to win blindly wins at most one time in ten" {
+  set_time_limit(5m)
+  stitches = traced(tuned_guess.map(((x, y)) => at(x, y)))
+  expect paths(each(80, 70), 300).count(path => judge(stitches, path).outcome == :found) <= 30
+}
+
 data Chain { places: List<Point>, sharpest_turn: Int }
 
 fn is_gentler(a: Chain, b: Chain) -> Bool { a.sharpest_turn < b.sharpest_turn }
