@@ -60,10 +60,10 @@ test "one bird that's missing or turned breaks a bridge" {
 test "walks find bridges of every bend, flying both ways" {
   bend: Bend = each(20, 30, 40, 50, 60, 70, 80)
   var rng = random.new(bend), bridges = List<List<Bird>>()
-  for _ in 0..3000 {
+  for _ in 0..30_000 {
     if wander(bend, edit rng) is some(birds) { bridges.push(birds) }
   }
 
-  expect bridges.count(birds => birds[0].at.x <= shore) >= 10
-  expect bridges.count(birds => birds[0].at.x >= river_width - shore) >= 10
+  expect bridges.count(birds => birds[0].at.x <= shore) >= 25
+  expect bridges.count(birds => birds[0].at.x >= river_width - shore) >= 25
 }

@@ -52,13 +52,13 @@ fn fingerprints() -> List<Text> {
 // If this fails, links that people have already shared now lead to other skies.
 test "a link deals the skies that it always has" {
   expect fingerprints().chunks(3).map(retries => retries.join(" ")) == [
-    "725341 7c00e8 6fa6bd",
-    "be63b6 421f59 317c92",
-    "75fd37 d0363b 11c1ac",
-    "eb6b60 1689e7 bafeff",
-    "4ac5ab f7a573 dccdc9",
-    "c0dc82 8effa7 a8e46c",
-    "04679f 3b7c5c ff7fd6",
+    "75915b 55eeb3 726b3d",
+    "b9150e 9201af 71f1a6",
+    "1aabc9 3112df 0f8c6a",
+    "442a58 efe97b 5943b6",
+    "f61782 107446 ee47fb",
+    "769cd9 d4ebbf 5117e4",
+    "ca865c c63553 dc0923",
   ]
 }
 

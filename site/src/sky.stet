@@ -7,6 +7,9 @@ import ./geometry { Point, angle_between }
 import ./rivals { has_no_rival }
 import ./spacing { blends_in }
 
+// How many flocks are scattered around one bridge, before giving up on it.
+const most_flocks = 12
+
 // The first `span` birds are the bridge, from its tail to its head.
 pub type Sky { pub readonly birds: List<Bird>, pub readonly span: Size, pub readonly bend: Bend }
   claim @span <= @birds.size and is_bridge(@birds[..@span], @bend)
@@ -27,15 +30,23 @@ pub fn deal(bend: Bend, edit rng: Rng) -> Sky {
 fn try_dealing(bend: Bend, edit rng: Rng) -> Sky? {
   claim if result is some(sky) { sky.bend == bend }
 
-  var birds = try bridge.wander(bend, edit rng)
-  span = birds.size
+  proposed = bridge.propose(bend, edit rng)
+  span = proposed.size
 
   // Scattering is the slow part, so don't begin it for a bridge that has a short cut of its own.
-  if rivals.find_rival(birds, span, bend) is not none { return none }
-  flock.scatter_around(edit birds, edit rng)
-  if not rivals.turn_rivals(edit birds, span, bend, edit rng) { return none }
-  if not blends_in(birds, span) { return none }
-  Sky { birds, span, bend }
+  if rivals.find_rival(proposed, span, bend) is not none { return none }
+  for _ in 0..most_flocks {
+    var birds = copy proposed
+    flock.scatter_around(edit birds, edit rng)
+
+    // Turning is slow too, and moves no bird, so skip it for a flock that's spaced wrongly.
+    if not blends_in(birds, span) { continue }
+    if rivals.turn_rivals(edit birds, span, bend, edit rng) and blends_in(birds, span) {
+      return Sky { birds, span, bend }
+    }
+  }
+
+  none
 }
 
 // Where the birds of the bridge are, in order.

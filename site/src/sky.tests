@@ -14,11 +14,11 @@ test "a seed always deals the same sky, and the next deal is different" {
   expect skies(40, 2)[0] != skies(40, 2)[1]
 }
 
-// Most tries are a short walk and no more. At the sharpest bend, about one in 1000 gives a sky.
+// A try is one batch of bridges and a few flocks, so this watches the wait for a sky too.
 test "a deal ends, since tries keep succeeding at every bend" {
   bend: Bend = each(20, 30, 40, 50, 60, 70, 80)
   var rng = random.new(7), dealt = 0
-  for _ in 0..20_000 {
+  for _ in 0..15 {
     if try_dealing(bend, edit rng) is not none { dealt += 1 }
     if dealt == 5 { break }
   }

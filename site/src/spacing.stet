@@ -7,6 +7,9 @@ import ./flock { Bird, reach, river_length, river_width }
 // The most by which the bridge's spacing may differ from the flock's, as a share of the flock's.
 const tolerance = 0.03
 
+// The distance between neighbors in a scattered flock, on average.
+const usual_step = 88.5
+
 // The first `span` birds are the bridge. They blend in if they have as much room and as many
 // neighbors as the others do, and follow each other at the distance that's usual between neighbors.
 pub fn blends_in(birds: [Bird], span: Size) -> Bool {
@@ -17,6 +20,9 @@ pub fn blends_in(birds: [Bird], span: Size) -> Bool {
     and is_alike(crowding(bridge, birds), crowding(others, birds))
     and is_alike(mean(steps(bridge)), mean(neighbor_distances(others)))
 }
+
+// A chain whose steps aren't like those of most flocks would seldom blend in with one.
+pub fn has_usual_steps(chain: [Bird]) -> Bool { is_alike(mean(steps(chain)), usual_step) }
 
 fn is_alike(figure: F64, usual: F64) -> Bool { figure.is_near(usual, usual * tolerance) }
 
