@@ -1,6 +1,11 @@
-import test_tabs { wait }
+import test_tabs { BrowserTab, TestColor, wait }
 
-import ./player { click_and_wait_for_moon, headline, lanterns, open_game, sky_after, trace_through }
+import ./geometry { Point }
+import ./player {
+  canvas, click_and_wait_for_moon, frame_of, headline, lanterns, open_game, sky_after,
+  trace_through,
+}
+import ./route
 
 with test_tabs
 
@@ -36,4 +41,34 @@ test "a night keeps its pace when another tab changes the setting" {
   expect headline(tab) == "Trace the bridge from bank to bank."
   tab.reload()
   expect tab.attribute("Glance 3 s", "aria-pressed") == "true"
+}
+
+// Reads along the line under a star, and gives the places in the sky that have a name's ink.
+fn ink_under(tab: BrowserTab, star: Point, width: Int) -> List<Point> {
+  frame = frame_of(tab)
+  (x, y) = frame.to_window(star)
+  line = y + 10.0 + 36.0 * frame.scale
+  var inked = List<Point>()
+  for offset in -90..=90 {
+    at = x + F64(offset)
+    if not (0.0 <= at < F64(width)) { continue }
+    if tab.color_at(canvas(), at, line) == (TestColor { r: 223, g: 227, b: 255, a: 255 }) {
+      inked.push(frame.to_sky(at, line))
+    }
+  }
+
+  inked
+}
+
+test "the stars' names show on the banks, or are left out where there's no room" {
+  set_time_limit(120s)
+  (width, height, has_room) = each((320, 568, false), (1280, 800, true))
+  tab = open_game()
+  tab.resize(width, height, pixel_ratio: 2.0)
+  wait(1s)
+  for star in [route.weaver_home, route.cowherd_home] {
+    inked = ink_under(tab, star, width)
+    expect inked.filter(place => -124 <= place.x <= 1524) == []
+    expect if has_room { inked.size >= 5 } else { inked.is_empty() }
+  }
 }
