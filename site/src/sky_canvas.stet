@@ -50,9 +50,11 @@ fn hear_key(event: KeyEvent) {
 fn place_of(event: PointerEvent) -> Point { current_frame().to_sky(event.x, event.y) }
 
 // The page's layout leaves an empty stage between its words, and the sky is fitted into that.
-fn current_frame() -> Frame {
+fn current_frame() -> Frame { Frame.fit(current_stage()) }
+
+fn current_stage() -> Box {
   room = document.element("div#stage").get_bounding_client_rect()
-  Frame.fit(Box { left: room.left, top: room.top, width: room.width, height: room.height })
+  Box { left: room.left, top: room.top, width: room.width, height: room.height }
 }
 
 fn measure(canvas: HTMLCanvasElement) -> Surface {
@@ -60,7 +62,7 @@ fn measure(canvas: HTMLCanvasElement) -> Surface {
     width: F64(canvas.client_width),
     height: F64(canvas.client_height),
     density: min(window.device_pixel_ratio, 2.0),
-    frame: current_frame(),
+    stage: current_stage(),
   }
 }
 

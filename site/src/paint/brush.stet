@@ -2,7 +2,7 @@
 import browser
 import math { tau }
 
-import ../frame { Frame }
+import ../frame { Box, Frame }
 import ../geometry { Point }
 
 pub type Pen = CanvasRenderingContext2D
@@ -18,7 +18,7 @@ pub const red = Color { red: 240, green: 50, blue: 80 }
 pub const white = Color { red: 255, green: 255, blue: 255 }
 
 // The canvas's size in CSS pixels, the screen's pixels to each of those, and where the sky goes.
-pub data Surface { width: F64, height: F64, density: F64, frame: Frame }
+pub data Surface { width: F64, height: F64, density: F64, stage: Box }
 
 pub fn Surface.size(self, canvas: HTMLCanvasElement) {
   canvas.width = (@width * @density).round().to_int_clamped(1, 16_384)
@@ -31,9 +31,10 @@ pub fn Surface.use_window_units(self, pen: Pen) {
 
 pub fn Surface.use_sky_units(self, pen: Pen) {
   @use_window_units(pen)
-  pen.translate(@frame.left, @frame.top)
-  pen.scale(@frame.scale, @frame.scale)
-  if @frame.is_upright { pen.transform(0, 1, 1, 0, 0, 0) }
+  frame = Frame.fit(@stage)
+  pen.translate(frame.left, frame.top)
+  pen.scale(frame.scale, frame.scale)
+  if frame.is_upright { pen.transform(0, 1, 1, 0, 0, 0) }
 }
 
 pub fn dot(pen: Pen, x: F64, y: F64, radius: F64) {

@@ -3,6 +3,7 @@ import browser
 import math { tau }
 
 import ../geometry { Point }
+import ../label
 import ../route
 import ../scene { Reveal, ramp }
 import ./brush { Color, Pen, Surface, dot, glow, gold, white }
@@ -63,23 +64,11 @@ fn paint_meeting(pen: Pen, at: Point, seconds: F64) {
   }
 }
 
-// Names are written in the window's units, so that they stay upright and legible on a phone.
 fn paint_name(pen: Pen, surface: Surface, star: Point, name: Str) {
-  (x, y) = surface.frame.to_window(star)
-  clearance = 10.0 + 36.0 * surface.frame.scale
   surface.use_window_units(pen)
-  pen.font = "italic 14px Georgia, serif"
+  pen.font = "italic {label.height}px Georgia, serif"
   pen.fill_style = "#dfe3ff"
-  pen.text_align = :center
   pen.text_baseline = :middle
-  half_width = pen.measure_text(name).width / 2.0
-  if surface.frame.is_upright {
-    pen.fill_text(name, x + clearance + half_width, y)
-  } else {
-    // A name is moved outward to keep it off the river, though never out of the window.
-    overlap = max(0.0, half_width - 50.0 * surface.frame.scale)
-    center = if star.x < 0 { x - overlap } else { x + overlap }
-    margin = half_width + 4.0
-    pen.fill_text(name, max(margin, min(center, surface.width - margin)), y + clearance)
-  }
+  box = label.place(surface.stage, star, pen.measure_text(name).width) else return
+  pen.fill_text(name, box.left, box.top + box.height / 2.0)
 }

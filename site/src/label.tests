@@ -1,0 +1,41 @@
+import ./route
+
+type Pixels = Int where 200 <= it <= 3000
+type NameWidth = Int where 40 <= it <= 100
+
+// The page's stage is as wide as the window, and has at least 40 pixels of words above and below.
+fn stage_of(width: Int, tall: Int) -> Box {
+  Box { left: 0.0, top: 40.0, width: F64(width), height: F64(tall) }
+}
+
+test "in any window, a name is near its star, off the lit river and in view" (
+  width: Pixels,
+  tall: Pixels,
+  name_width: NameWidth,
+) {
+  stage = stage_of(width, tall)
+  frame = Frame.fit(stage)
+  for star in [route.weaver_home, route.cowherd_home] {
+    name = place(stage, star, F64(name_width)) else continue
+    (right, bottom) = (name.left + F64(name_width), name.top + 14.0)
+    expect 0.0 <= name.left
+      and right <= F64(width)
+      and 30.0 <= name.top
+      and bottom <= F64(tall + 50)
+
+    corners = [frame.to_sky(name.left, name.top), frame.to_sky(right, bottom)]
+    expect corners.all(corner => corner.x <= -124) or corners.all(corner => corner.x >= 1524)
+
+    (x, y) = frame.to_window(star)
+    distance = (x - x.clamp(name.left, right)).hypot(y - y.clamp(name.top, bottom))
+    expect 30.0 * frame.scale < distance < 12.0 + 40.0 * frame.scale
+  }
+}
+
+test "there's room for both names on a laptop and on most phones, but not on a small one's title" {
+  (width, tall, has_room) =
+    each((1280, 530, true), (1280, 652, true), (390, 545, true), (320, 314, false))
+  for star in [route.weaver_home, route.cowherd_home] {
+    expect (place(stage_of(width, tall), star, 75.0) is not none) == has_room
+  }
+}
