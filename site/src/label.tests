@@ -13,11 +13,12 @@ test "in any window, a name is near its star, off the lit river and in view" (
   tall: Pixels,
   name_width: NameWidth,
 ) {
+  name_height = each(14.0, 12.0, 24.0)
   stage = stage_of(width, tall)
   frame = Frame.fit(stage)
   for star in [route.weaver_home, route.cowherd_home] {
-    name = place(stage, star, F64(name_width)) else continue
-    (right, bottom) = (name.left + F64(name_width), name.top + 14.0)
+    name = place(stage, star, F64(name_width), name_height) else continue
+    (right, bottom) = (name.left + F64(name_width), name.top + name_height)
     expect 0.0 <= name.left
       and right <= F64(width)
       and 30.0 <= name.top
@@ -32,10 +33,17 @@ test "in any window, a name is near its star, off the lit river and in view" (
   }
 }
 
-test "there's room for both names on a laptop and on most phones, but not on a small one's title" {
-  (width, tall, has_room) =
-    each((1280, 530, true), (1280, 652, true), (390, 545, true), (320, 314, false))
-  for star in [route.weaver_home, route.cowherd_home] {
-    expect (place(stage_of(width, tall), star, 75.0) is not none) == has_room
-  }
+fn banks_with_room(stage: Box, width: F64, height: F64) -> Int {
+  [route.weaver_home, route.cowherd_home].count(
+    star => place(stage, star, width, height) is not none
+  )
 }
+
+// These are the title on a laptop, a phone and a small phone.
+expect banks_with_room(stage_of(1280, 530), 75.0, 14.0) == 2
+expect banks_with_room(stage_of(390, 545), 75.0, 14.0) == 2
+expect banks_with_room(stage_of(320, 314), 40.0, 12.0) == 0
+
+// In play, a laptop's banks have room only for a name that's on two lines.
+expect banks_with_room(stage_of(1280, 652), 75.0, 14.0) == 0
+expect banks_with_room(stage_of(1280, 652), 50.0, 24.0) == 2

@@ -12,6 +12,12 @@ const length = F64(river_length)
 // How far the moonlit river runs on past each end of the flock.
 const beyond = 300
 
+// How far it laps onto each bank, and how much its two ripples can add to that.
+const lap = 96
+const swell = 20
+const wavelet = 8
+pub const highest_lap = lap + swell + wavelet
+
 const deep_blue = Color { red: 44, green: 56, blue: 150 }
 
 const dust_colors = [
@@ -57,7 +63,7 @@ fn paint_night(pen: Pen, surface: Surface) {
   surface.use_sky_units(pen)
   pen.fill_style = deep_blue.css(0.055)
   for veil in 0..8 {
-    paint_veil(pen, 96.0 - 11.0 * F64(veil), F64(veil) * 0.36, 2000)
+    paint_veil(pen, F64(lap) - 11.0 * F64(veil), F64(veil) * 0.36, 2000)
   }
 
   for i in 0..60 {
@@ -80,7 +86,7 @@ fn paint_moonlight(pen: Pen, surface: Surface) {
   for veil in 0..22 {
     pen.fill_style =
       "rgb({64 + 6 * veil} {80 + 6 * veil} {196 + 2 * veil} / {0.07 + 0.008 * F64(veil)})"
-    paint_veil(pen, 96.0 - 4.0 * F64(veil), F64(veil) * 0.13, beyond)
+    paint_veil(pen, F64(lap) - 4.0 * F64(veil), F64(veil) * 0.13, beyond)
   }
 
   for i in 0..48 {
@@ -113,7 +119,7 @@ fn paint_veil(pen: Pen, margin: F64, phase: F64, overrun: Int) {
 }
 
 fn ripple(y: F64, phase: F64) -> F64 {
-  20.0 * (y / 105.0 + phase).sin() + 8.0 * (y / 43.0 - 2.0 * phase).sin()
+  F64(swell) * (y / 105.0 + phase).sin() + F64(wavelet) * (y / 43.0 - 2.0 * phase).sin()
 }
 
 // Past the flock the river deepens to blue and then thins away, so that the words above and below

@@ -2,6 +2,7 @@
 import browser
 import math { tau }
 
+import ../frame { Box }
 import ../geometry { Point }
 import ../label
 import ../route
@@ -26,8 +27,7 @@ pub fn paint(pen: Pen, surface: Surface, path: [Point], ending: Reveal?, seconds
   paint_star(pen, cowherd, size * (1.0 + 0.1 * (seconds * 1.7).cos()))
 
   pen.global_alpha = 1.0 - ramp(crossed, 0.0, 0.05)
-  paint_name(pen, surface, route.weaver_home, "Weaver Girl")
-  paint_name(pen, surface, route.cowherd_home, "Cowherd")
+  paint_names(pen, surface)
   pen.global_alpha = 1
 }
 
@@ -64,11 +64,27 @@ fn paint_meeting(pen: Pen, at: Point, seconds: F64) {
   }
 }
 
-fn paint_name(pen: Pen, surface: Surface, star: Point, name: Str) {
+// Both names take the first lettering that there's room for, and are left out if there's none.
+fn paint_names(pen: Pen, surface: Surface) {
   surface.use_window_units(pen)
-  pen.font = "italic {label.height}px Georgia, serif"
   pen.fill_style = "#dfe3ff"
   pen.text_baseline = :middle
-  box = label.place(surface.stage, star, pen.measure_text(name).width) else return
-  pen.fill_text(name, box.left, box.top + box.height / 2.0)
+  for (size, her_name) in [(14.0, "Weaver Girl"), (12.0, "Weaver Girl"), (12.0, "Weaver\nGirl")] {
+    pen.font = "italic {size}px Georgia, serif"
+    hers = place_name(pen, surface, route.weaver_home, her_name, size) else continue
+    his = place_name(pen, surface, route.cowherd_home, "Cowherd", size) else continue
+    paint_name(pen, hers, her_name, size)
+    paint_name(pen, his, "Cowherd", size)
+    return
+  }
+}
+
+fn place_name(pen: Pen, surface: Surface, star: Point, name: Str, size: F64) -> Box? {
+  var width = 0.0
+  for line in name.lines() { width = max(width, pen.measure_text(line).width) }
+  label.place(surface.stage, star, width, size * F64(name.lines().size))
+}
+
+fn paint_name(pen: Pen, box: Box, name: Str, size: F64) {
+  for i, line in name.lines() { pen.fill_text(line, box.left, box.top + size * (F64(i) + 0.5)) }
 }
