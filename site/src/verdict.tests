@@ -183,7 +183,7 @@ fn steady_chain(chain: List<Point>, places: [Point], bend: Bend) -> List<Point>?
   none
 }
 
-// This records a gap that README.md puts to the owner. It isn't a rule to keep.
+// This records a limit that README.md states. It isn't a rule to keep.
 test "a search for places that turn by the sky's bend finds the bridge at every bend" {
   set_time_limit(120s)
   bend: Bend = each(20, 30, 40, 50, 60, 70, 80)
