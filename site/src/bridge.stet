@@ -130,11 +130,12 @@ fn slid_onto_river(birds: [Bird], edit rng: Rng) -> List<Bird>? {
   birds.map(bird => Bird { ..bird, at: Point { x: bird.at.x, y: bird.at.y + shift } })
 }
 
-// Changing sides leaves a bird parallel to the one before. So the walk prefers to keep curling the
-// same way, and has to at the end of a band. It gives up rather than turn far back.
+// Changing sides leaves a bird parallel to the one before. So at the end of a band, the walk has to
+// keep curling the same way. It gives up rather than turn far back.
 fn choose_side(last_side: F64, course: F64, bend: Bend, must_curl: Bool, edit rng: Rng) -> F64? {
-  side = if must_curl or rng.chance(0.6) { last_side } else { -last_side }
-  if (course + side * F64(bend)).abs() <= 65.0 + 0.74 * F64(bend) { return side }
+  curliness = if is_short_of_birds(bend) { 0.5 } else { 0.6 }
+  side = if must_curl or rng.chance(curliness) { last_side } else { -last_side }
+  if (course + side * F64(bend)).abs() <= 65.0 + 0.78 * F64(bend) { return side }
   if must_curl { none } else { -side }
 }
 
@@ -161,7 +162,7 @@ fn step_length(bend: Bend, is_gaining: Bool, edit rng: Rng) -> F64 {
 
 // A bridge swings at least this far, so that a straight guess seldom wins. A sharp one has to swing
 // further, since its own wiggles make up more of that.
-fn least_swing(bend: Bend) -> F64 { F64(250 + 3 * bend / 2) }
+fn least_swing(bend: Bend) -> F64 { F64(240 + 2 * bend) }
 
 // The breadth of the strip that the birds fill, around the line between the first and the last.
 fn swing(birds: [Bird]) -> F64 {

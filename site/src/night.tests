@@ -52,13 +52,13 @@ fn fingerprints() -> List<Text> {
 // If this fails, links that people have already shared now lead to other skies.
 test "a link deals the skies that it always has" {
   expect fingerprints().chunks(3).map(retries => retries.join(" ")) == [
-    "75915b 55eeb3 726b3d",
-    "b9150e 9201af 71f1a6",
-    "1aabc9 3112df 0f8c6a",
-    "442a58 efe97b 5943b6",
-    "f61782 107446 ee47fb",
-    "769cd9 d4ebbf 5117e4",
-    "ca865c c63553 dc0923",
+    "15277d c7ebd9 bc7515",
+    "15d60f a21e97 0bd0bb",
+    "535881 531874 c7de5c",
+    "af0844 636f46 ecff09",
+    "5b99cc 533481 ad14dc",
+    "3749cb 6ee44a d024ca",
+    "22989a eec820 f2d932",
   ]
 }
 

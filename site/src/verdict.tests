@@ -2,6 +2,7 @@ import random
 
 import ./bridge { Bend }
 import ./geometry { angle_between }
+import ./night { Night }
 import ./sky
 import ./thread { Thread }
 
@@ -100,7 +101,7 @@ test "tracing another sky's bridge wins fewer than one time in twenty" {
   expect 20 * wins < 30 * 29
 }
 
-// A search tuned this broad zigzag to win at 80 degrees.
+// A search tuned this broad zigzag to the commonest shape of a plain walk at 80 degrees.
 const tuned_guess = [
   (101, 488), (67, 643), (58, 696), (257, 658), (241, 624), (199, 585), (222, 478), (374, 582),
   (377, 604), (367, 433), (497, 574), (592, 391), (495, 417), (610, 539), (633, 427), (702, 519),
@@ -113,6 +114,34 @@ test "a shape that's tuned to win blindly wins at most one time in ten" {
   set_time_limit(5m)
   stitches = traced(tuned_guess.map(((x, y)) => at(x, y)))
   expect paths(each(80, 70), 300).count(path => judge(stitches, path).outcome == :found) <= 30
+}
+
+// This is the best that the search has found against today's skies. It was tuned on nights 0 to
+// 2047.
+const best_guess = [
+  (-29, 723), (142, 719), (122, 400), (259, 435), (269, 633), (390, 616), (379, 471), (423, 403),
+  (529, 561), (515, 559), (592, 556), (584, 346), (766, 383), (704, 539), (789, 562), (859, 492),
+  (876, 415), (967, 435), (916, 590), (1056, 563), (1076, 529), (1137, 567), (1170, 625),
+  (1196, 713), (1266, 678), (1036, 677), (1107, 627), (1232, 681), (1219, 723), (1257, 655),
+  (1240, 607), (1237, 674), (1168, 695), (1260, 667), (1171, 678), (1267, 670), (1205, 693),
+  (1292, 663), (1148, 714), (1153, 727), (1171, 709), (1405, 719),
+]
+
+test "the best blind guess that's known wins at most one night's last sky in ten" {
+  set_time_limit(10m)
+  stitches = traced(best_guess.map(((x, y)) => at(x, y)))
+  var wins = 0
+  for number in 2048..2848 {
+    var night = Night(number)
+    for _ in 0..6 {
+      night.record(Verdict { outcome: :found, touched: 0, span: 0 }, [])
+    }
+
+    last_sky = night.deal() else panic("the night is over")
+    if judge(stitches, last_sky.path()).outcome == :found { wins += 1 }
+  }
+
+  expect wins <= 80
 }
 
 data Chain { places: List<Point>, sharpest_turn: Int }

@@ -86,5 +86,7 @@ fn place_name(pen: Pen, surface: Surface, star: Point, name: Str, size: F64) -> 
 }
 
 fn paint_name(pen: Pen, box: Box, name: Str, size: F64) {
-  for i, line in name.lines() { pen.fill_text(line, box.left, box.top + size * (F64(i) + 0.5)) }
+  for i, line in name.lines() {
+    pen.fill_text(line, box.left, box.top + size * (F64(i) + 0.5))
+  }
 }

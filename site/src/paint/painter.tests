@@ -29,6 +29,17 @@ fn is_clear_of(birds: [Bird], spot: Spot) -> Bool {
   birds.all(bird => (spot.0 - F64(bird.at.x)).hypot(spot.1 - F64(bird.at.y)) > 36.0)
 }
 
+// The night whose first sky leaves the most of night 7's bridge uncovered, to compare it with.
+fn other_night() -> Int {
+  sky = first_sky(7)
+  spots =
+    sky.birds[..sky.span].flat_map(bird => [20.0, -20.0].map(ahead => spot_on(bird, ahead, 0.0)))
+  List.filled_by(20, i => 8 + i).max_by(night => {
+    birds = first_sky(night).birds
+    spots.count(spot => is_clear_of(birds, spot))
+  }) else panic("there are twenty nights")
+}
+
 // Begins a night, and reads the canvas after `time`.
 fn colors_after(time: Duration, night: Int, spots: [Spot], pixel_ratio: F64) -> List<TestColor> {
   tab = open_blank_tab()
@@ -59,7 +70,7 @@ test "every bird has the same colors, out to the tips of its tail and wings" {
 
 test "no bird is any larger, and the river around it is the same as in another sky" {
   set_time_limit(120s)
-  (sky, other) = (first_sky(7), first_sky(8))
+  (sky, other) = (first_sky(7), first_sky(other_night()))
   var spots = List<Spot>(), around_bridge = 0
   for i, bird in sky.birds {
     for (ahead, aside) in [(-36.5, 0.0), (33.5, 0.0), (-6.0, 18.5), (-6.0, -18.5)] {
@@ -72,7 +83,7 @@ test "no bird is any larger, and the river around it is the same as in another s
   }
 
   expect around_bridge >= 30 and spots.size >= 200
-  expect colors_after(2s, 7, spots, fine) == colors_after(2s, 8, spots, fine)
+  expect colors_after(2s, 7, spots, fine) == colors_after(2s, other_night(), spots, fine)
 }
 
 test "before and after the look, one sky can't be told from another" {
@@ -85,11 +96,12 @@ test "before and after the look, one sky can't be told from another" {
 test "the birds all fade in together, and out together" {
   set_time_limit(120s)
   time = each(1400ms, 7000ms)
-  (sky, other) = (first_sky(7), first_sky(8))
+  (sky, other) = (first_sky(7), first_sky(other_night()))
   heads = sky.birds.map(bird => spot_on(bird, 20.0, 0.0))
   expect heads[..sky.span].count(head => is_clear_of(other.birds, head)) >= 8
   spots = heads.filter(head => is_clear_of(other.birds, head))
-  (seen, behind) = (colors_after(time, 7, spots, 1.0), colors_after(time, 8, spots, 1.0))
+  (seen, behind) =
+    (colors_after(time, 7, spots, 1.0), colors_after(time, other_night(), spots, 1.0))
   opacities =
     List.filled_by(spots.size, i => { F64(behind[i].b - seen[i].b) / F64(behind[i].b - body.b) })
 
