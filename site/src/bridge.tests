@@ -1,5 +1,7 @@
 import random
 
+import ./bends { each_bend }
+
 fn bird(x: Int, y: Int, heading: Int) -> Bird { Bird { at: Point { x, y }, heading } }
 
 // A bend of 20 allows 15 degrees either way, and a bend of 80 allows 45.
@@ -58,7 +60,7 @@ test "one bird that's missing or turned breaks a bridge" {
 }
 
 test "walks find bridges of every bend, flying both ways" {
-  bend: Bend = each(20, 30, 40, 50, 60, 70, 80)
+  bend = each_bend()
   var rng = random.new(bend), bridges = List<List<Bird>>()
   for _ in 0..30_000 {
     if wander(bend, edit rng) is some(birds) { bridges.push(birds) }

@@ -1,6 +1,8 @@
 import math
 import random
+import tasks
 
+import ./bends { each_bend }
 import ./flock { river_length, river_width }
 
 fn skies(bend: Bend, count: Size) -> List<Sky> {
@@ -14,9 +16,25 @@ test "a seed always deals the same sky, and the next deal is different" {
   expect skies(40, 2)[0] != skies(40, 2)[1]
 }
 
-// A try is one batch of bridges and a few flocks, so this watches the wait for a sky too.
+// A test counts CPU time in steps, so these limits are the same on every machine. They cover all of
+// a deal's work, however it's divided between walks, flocks and tries.
+test "the wait for a sky is short at every bend, on average and at worst" {
+  set_time_limit(5m)
+  bend = each_bend()
+  expect tasks.isolated(limits: tasks.Limits { cpu: :total(40 * 150ms) }, () => {
+    for seed in 0..40 { _ = deal_within(1s, bend, seed) }
+  }) succeeds
+}
+
+fn deal_within(time: Duration, bend: Bend, seed: Int) -> Sky {
+  tasks.isolated(limits: tasks.Limits { cpu: :total(time) }, () => {
+    var rng = random.stream(seed, bend)
+    deal(bend, edit rng)
+  })
+}
+
 test "a deal ends, since tries keep succeeding at every bend" {
-  bend: Bend = each(20, 30, 40, 50, 60, 70, 80)
+  bend = each_bend()
   var rng = random.new(7), dealt = 0
   for _ in 0..15 {
     if try_dealing(bend, edit rng) is not none { dealt += 1 }
@@ -51,7 +69,7 @@ fn chains_from(birds: [Bird], chain: List<Int>, roughest: F64) -> List<List<Int>
 }
 
 test "a plain search for smooth chains finds the bridge and nothing else of any length" {
-  for sky in skies(each(20, 50, 80), 3) {
+  for sky in skies(each_bend(), 3) {
     var roughest = 0.0
     for i in 1..sky.span {
       roughest = max(roughest, misalignment(sky.birds[i - 1], sky.birds[i]))
@@ -73,7 +91,7 @@ fn apart(a: Bird, b: Bird) -> F64 { F64(a.at.x - b.at.x).hypot(F64(a.at.y - b.at
 fn average(figures: [F64]) -> F64 { math.sum(figures) / F64(figures.size) }
 
 test "by the law of cosines, every turn is within 4 degrees of the bend" {
-  for sky in skies(each(20, 30, 40, 50, 60, 70, 80), 5) {
+  for sky in skies(each_bend(), 5) {
     for i in 2..sky.span {
       (a, b, c) = (sky.birds[i - 2], sky.birds[i - 1], sky.birds[i])
       (before, after) = (apart(a, b), apart(b, c))
@@ -84,7 +102,7 @@ test "by the law of cosines, every turn is within 4 degrees of the bend" {
 }
 
 test "in each sky, the bridge's three averages are within 3% of the other birds'" {
-  for sky in skies(each(20, 30, 40, 50, 60, 70, 80), 5) {
+  for sky in skies(each_bend(), 5) {
     // Each pair has the bridge's figures first.
     var nearest = [List<F64>(); 2], neighbors = [List<F64>(); 2], steps = [List<F64>(); 2]
     for i, bird in sky.birds {
@@ -124,7 +142,8 @@ fn crowding(dealt: [Sky], radius: Int, of_bridge: Bool) -> F64 {
 }
 
 test "the flock is no thicker or thinner around the bridge" {
-  dealt = skies(each(20, 50, 80), 30)
+  set_time_limit(120s)
+  dealt = skies(each_bend(), 30)
   for radius in [100, 130, 180] {
     ratio = crowding(dealt, radius, true) / crowding(dealt, radius, false)
     expect ratio.is_near(1.0, 0.05)
@@ -138,7 +157,7 @@ fn shares<T>(items: [T], count: Size, bin_of: fn(T) -> Int) -> List<F64> {
 
 test "dealt skies fill every part of the river alike, up to its edges and corners" {
   set_time_limit(120s)
-  places = skies(each(20, 50, 80), 30).flat_map(sky => sky.birds.map(bird => bird.at))
+  places = skies(each_bend(), 30).flat_map(sky => sky.birds.map(bird => bird.at))
 
   // These squares are 140 across, and hold two or three birds of each sky.
   squares = shares(places, 60, at => min(at.x / 140, 9) + 10 * min(at.y / 140, 5))
@@ -149,7 +168,7 @@ fn background(sky: Sky) -> List<Bird> { sky.birds[sky.span..].list() }
 
 test "a dealt sky's other birds point every way, even once its rivals have been turned" {
   set_time_limit(120s)
-  dealt = skies(each(20, 50, 80), 30)
+  dealt = skies(each_bend(), 30)
   for share in shares(dealt.flat_map(background), 12, bird => bird.heading / 30) {
     expect (share * 12.0).is_near(1.0, 0.15)
   }
@@ -163,7 +182,7 @@ test "a dealt sky's other birds point every way, even once its rivals have been 
 test "the other birds are no more parallel to their neighbors than chance would have them" {
   set_time_limit(120s)
   var beside_bridge = List<Int>(), elsewhere = List<Int>()
-  for sky in skies(each(20, 50, 80), 30) {
+  for sky in skies(each_bend(), 30) {
     for later in sky.span..sky.birds.size {
       bird = sky.birds[later]
       for earlier, other in sky.birds[..later] {

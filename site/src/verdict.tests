@@ -1,5 +1,6 @@
 import random
 
+import ./bends { each_bend }
 import ./bridge { Bend }
 import ./geometry { angle_between }
 import ./night { Night }
@@ -49,7 +50,7 @@ fn paths(bend: Bend, count: Size) -> List<List<Point>> {
 
 test "a shaky hand that follows the bridge finds it, from either end" {
   var rng = random.new(1)
-  for path in paths(each(20, 50, 80), 6) {
+  for path in paths(each_bend(), 6) {
     var shaky = List<Point>()
     for bird in path { shaky.push(bird.moved(40.0, F64(rng.below(360)))) }
     expect judge(traced(shaky), path).outcome == :found
@@ -59,7 +60,7 @@ test "a shaky hand that follows the bridge finds it, from either end" {
 
 test "a scribble over the whole sky touches every bird, and loses" {
   scribble = traced(List.filled_by(40, i => at(i * 36, 840 * (i % 2))))
-  for path in paths(each(20, 50, 80), 6) {
+  for path in paths(each_bend(), 6) {
     expect judge(scribble, path)
       == Verdict { outcome: :wandered, touched: path.size, span: path.size }
   }
@@ -67,7 +68,7 @@ test "a scribble over the whole sky touches every bird, and loses" {
 
 test "a scribble still loses after rubbing back and forth over three of the birds" {
   scribble = List.filled_by(24, i => at(i * 60, 840 * (i % 2)))
-  for path in paths(each(20, 50, 80), 6) {
+  for path in paths(each_bend(), 6) {
     rubbing = List.filled_by(600, i => path[5 + 2 * (i % 2)])
     expect judge(traced(scribble + rubbing), path).outcome == :wandered
   }
@@ -75,7 +76,7 @@ test "a scribble still loses after rubbing back and forth over three of the bird
 
 test "fewer than one blind guess in a hundred wins" {
   var rng = random.new(2), wins = 0
-  for path in paths(each(20, 50, 80), 6) {
+  for path in paths(each_bend(), 6) {
     for guess in 0..100 {
       // These are straight lines, and lines with up to three corners.
       legs = 1 + guess % 4
@@ -91,7 +92,7 @@ test "fewer than one blind guess in a hundred wins" {
 // Bridges of one bend are somewhat alike, so this is a better guess than a random line.
 test "tracing another sky's bridge wins fewer than one time in twenty" {
   set_time_limit(120s)
-  dealt = paths(each(20, 50, 70, 80), 30)
+  dealt = paths(each_bend(), 30)
   var wins = 0
   for guess in dealt {
     stitches = traced(guess)
@@ -215,7 +216,7 @@ fn steady_chain(chain: List<Point>, places: [Point], bend: Bend) -> List<Point>?
 // This records a limit that README.md states. It isn't a rule to keep.
 test "a search for places that turn by the sky's bend finds the bridge at every bend" {
   set_time_limit(120s)
-  bend: Bend = each(20, 30, 40, 50, 60, 70, 80)
+  bend = each_bend()
   var rng = random.new(bend)
   for _ in 0..10 {
     dealt = sky.deal(bend, edit rng)
@@ -227,7 +228,7 @@ test "a search for places that turn by the sky's bend finds the bridge at every 
 }
 
 test "someone who taps from bird to bird is told to cross only when that would win" {
-  for path in paths(each(20, 50, 80), 20) {
+  for path in paths(each_bend(), 20) {
     for birds in [path, path.reversed()] {
       var thread = Thread()
       for bird in birds {
