@@ -1,6 +1,5 @@
 import test_tabs { BrowserTab, TestColor, css, role, wait }
 
-import ./flock { is_over_river }
 import ./geometry { Point }
 import ./player {
   canvas, click_and_wait_for_moon, colors_at, detail, drag_through, frame_of, headline, lanterns,
@@ -23,10 +22,7 @@ test "every bird is painted in its place, with its tail behind it" {
   expect colors_at(tab, birds.map(bird => bird.at.moved(8.0, F64(bird.heading))))
     .all(color => color.g < 110)
   expect colors_at(tab, tails).all(color => color.g < 110)
-  expect colors_at(tab, beside.filter(is_over_river)).all(color => color.g > 140)
-
-  // Past the flock's corners the river deepens to blue, but it's still paler than a bird.
-  expect colors_at(tab, beside).all(color => color.g >= 110)
+  expect colors_at(tab, beside).all(color => color.g > 140)
 }
 
 test "the flock shows only during the look" {

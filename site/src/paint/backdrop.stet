@@ -63,7 +63,7 @@ fn paint_night(pen: Pen, surface: Surface) {
   surface.use_sky_units(pen)
   pen.fill_style = deep_blue.css(0.055)
   for veil in 0..8 {
-    paint_veil(pen, F64(lap) - 11.0 * F64(veil), F64(veil) * 0.36, 2000)
+    paint_veil(pen, F64(lap) - 11.0 * F64(veil), 1.0, F64(veil) * 0.36, 2000)
   }
 
   for i in 0..60 {
@@ -82,11 +82,13 @@ fn paint_moonlight(pen: Pen, surface: Surface) {
   var rng = random.new(78)
   surface.use_sky_units(pen)
 
-  // The river is many thin veils, whose edges ripple out of step with each other.
+  // The river is many thin veils, whose edges ripple out of step with each other. The inner ones
+  // ripple less, so that the river is pale wherever a bird can reach.
   for veil in 0..22 {
     pen.fill_style =
       "rgb({64 + 6 * veil} {80 + 6 * veil} {196 + 2 * veil} / {0.07 + 0.008 * F64(veil)})"
-    paint_veil(pen, F64(lap) - 4.0 * F64(veil), F64(veil) * 0.13, beyond)
+    (margin, roughness) = (F64(lap) - 2.6 * F64(veil), 1.0 - F64(veil) / 30.0)
+    paint_veil(pen, margin, roughness, F64(veil) * 0.13, beyond)
   }
 
   for i in 0..48 {
@@ -100,19 +102,19 @@ fn paint_moonlight(pen: Pen, surface: Surface) {
     dot(pen, x, y, 0.7 + 1.4 * rng.float().powi(4))
   }
 
-  fade_out(pen, 10.0, -1.0)
-  fade_out(pen, length - 10.0, 1.0)
+  fade_out(pen, 0.0, -1.0)
+  fade_out(pen, length, 1.0)
 }
 
 // A veil runs `overrun` past each end of the flock, and laps about `margin` onto each bank.
-fn paint_veil(pen: Pen, margin: F64, phase: F64, overrun: Int) {
+fn paint_veil(pen: Pen, margin: F64, roughness: F64, phase: F64, overrun: Int) {
   pen.begin_path()
   for y in -overrun..=river_length + overrun by 10 {
-    pen.line_to(-margin - ripple(F64(y), phase), y)
+    pen.line_to(-margin - roughness * ripple(F64(y), phase), y)
   }
 
   for y in -overrun..=river_length + overrun by 10 {
-    pen.line_to(width + margin + ripple(F64(y) + 90.0, phase), river_length - y)
+    pen.line_to(width + margin + roughness * ripple(F64(y) + 90.0, phase), river_length - y)
   }
 
   pen.fill()
@@ -122,13 +124,13 @@ fn ripple(y: F64, phase: F64) -> F64 {
   F64(swell) * (y / 105.0 + phase).sin() + F64(wavelet) * (y / 43.0 - 2.0 * phase).sin()
 }
 
-// Past the flock the river deepens to blue and then thins away, so that the words above and below
+// Past the birds' reach the river deepens to blue and then thins away, so that the words above and below
 // it can be read.
 fn fade_out(pen: Pen, from: F64, direction: F64) {
   pen.global_composite_operation = :source_atop
-  wash(pen, from, direction, [(0.0, 0.0), (0.08, 0.25), (0.24, 0.88), (0.36, 1.0)])
+  wash(pen, from, direction, [(0.02, 0.0), (0.11, 0.16), (0.16, 0.55), (0.22, 0.86), (0.32, 1.0)])
   pen.global_composite_operation = :destination_out
-  wash(pen, from, direction, [(0.03, 0.0), (0.16, 0.25), (0.36, 0.68), (0.9, 1.0)])
+  wash(pen, from, direction, [(0.11, 0.0), (0.2, 0.33), (0.34, 0.68), (0.87, 1.0)])
 }
 
 // Each stop has a share of the way to the river's end, and an opacity.

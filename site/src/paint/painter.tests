@@ -1,6 +1,7 @@
 // These read the canvas during the look, to see that only direction sets the bridge's birds apart.
 import test_tabs { BrowserTab, TestColor, open_blank_tab, wait }
 
+import ../geometry { Point }
 import ../night { Night }
 import ../player { canvas, frame_of }
 
@@ -107,4 +108,52 @@ test "the birds all fade in together, and out together" {
 
   expect 0.1 < opacities[0] < 0.9
   expect opacities.all(opacity => opacity.is_near(opacities[0], 0.03))
+}
+
+// The contrast between two colors, from 1 to 21, as WCAG defines it.
+fn contrast(pale: TestColor, dark: TestColor) -> F64 {
+  (luminance(pale) + 0.05) / (luminance(dark) + 0.05)
+}
+
+fn luminance(color: TestColor) -> F64 {
+  light = [color.r, color.g, color.b].map(level => {
+    share = F64(level) / 255.0
+    if share <= 0.04045 { share / 12.92 } else { ((share + 0.055) / 1.055).pow(2.4) }
+  })
+
+  0.2126 * light[0] + 0.7152 * light[1] + 0.0722 * light[2]
+}
+
+expect contrast(TestColor { r: 255, g: 255, b: 255 }, TestColor {}).is_near(21.0, 0.001)
+
+// The furthest that a bird can reach from each corner of the flock, and from along each edge.
+fn furthest_reaches() -> List<Spot> {
+  var spots = List<Spot>()
+  for (x, y) in [(0, 0), (1400, 0), (0, 840), (1400, 840)] {
+    for heading in 0..360 by 30 {
+      spots.push(spot_on(Bird { at: Point { x, y }, heading }, 35.0, 0.0))
+    }
+  }
+
+  for x in 0..=1400 by 70 { spots.extend([(F64(x), -35.0), (F64(x), 875.0)]) }
+  for y in 0..=840 by 40 { spots.extend([(-35.0, F64(y)), (1435.0, F64(y))]) }
+  spots
+}
+
+test "a bird in a corner or on an edge stands out clearly from the river, whichever way it points" {
+  set_time_limit(120s)
+
+  // Each spot is read in the first sky that leaves it uncovered.
+  var unread = furthest_reaches()
+  for night in 7..12 {
+    birds = first_sky(night).birds
+    spots = unread.filter(spot => is_clear_of(birds, spot))
+    unread.retain(spot => not is_clear_of(birds, spot))
+    for river in colors_after(2s, night, spots, 1.0) {
+      expect contrast(river, wing) >= 3.0
+      expect contrast(river, tail) >= 4.5 and contrast(river, body) >= 7.0
+    }
+  }
+
+  expect unread == []
 }
