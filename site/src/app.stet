@@ -1,6 +1,6 @@
 // Find the Magpie Bridge. README.md says how the files fit together.
 import ./chimes
-import ./dawn_screen { Dawn }
+import ./dawn_screen { NightDawn }
 import ./game
 import ./demo { Demo }
 import ./night { Night }
@@ -12,6 +12,8 @@ import ./round { Round }
 import ./saved
 import ./sky_canvas { SkyCanvas }
 import ./title_screen { Invitation, Story }
+import ./vigil { Vigil }
+import ./vigil_dawn { VigilDawn }
 
 // No handler goes around the rules of the look, by starting a round afresh or painting for itself.
 claim never uses Round.new except [game.next_sky, Demo.new]
@@ -24,10 +26,17 @@ claim never uses game.end_round except [Prompt, game.end_if_threaded, game.end_i
 claim never uses game.end_if_threaded except [sky_canvas.hear_key]
 claim before game.end_if_across() { Press.is_tap(_) returned false }
 
-// The night records only a verdict that a round has just given.
+// A night or a vigil records only a verdict that a round has just given.
 claim before Night.record(_, recorded, _) {
   any Round.end(_) returned some(given) { given == recorded }
 }
+
+claim before Vigil.record(_, is_found) {
+  any Round.end(_) returned some(given) { is_found == (given.outcome == :found) }
+}
+
+// A vigil never changes a best.
+claim before saved.record_find(_, _) { game.series is :night(_) }
 
 // A best is saved only for a bridge that was found, at that round's own pace and bend.
 claim before saved.record_find(pace, bend) {
@@ -42,12 +51,15 @@ claim before chimes.open_audio() { not saved.is_muted }
 view Page() {
   <main class="dark">
     if game.screen is :title(_) { <Story/> }
-    if game.screen is :playing(round) { <StatusBar night={game.night} round={round}/> }
+    if game.screen is :playing(round) { <StatusBar series={game.series} round={round}/> }
     if game.screen is not :dawn(_) { <SkyCanvas/> }
     match game.screen {
       :title(_) => <Invitation/>
-      :playing(round) => <Prompt night={game.night} round={round}/>
-      :dawn(pace) => <Dawn night={game.night} pace={pace}/>
+      :playing(round) => <Prompt series={game.series} round={round}/>
+      :dawn(pace) => match game.series {
+        :night(night) => <NightDawn night={night} pace={pace}/>
+        :vigil(vigil) => <VigilDawn vigil={vigil} pace={pace}/>
+      }
     }
   </main>
 }

@@ -60,4 +60,6 @@ li.found svg { opacity: 1; filter: drop-shadow(0 0 5px #ffb046); }
 li.found polyline { stroke: currentColor; }
 
 .again { display: flex; flex-wrap: wrap; justify-content: center; gap: 0.75rem 1.5rem; }
+.again .buttons { flex: initial; flex-wrap: wrap; justify-content: center; }
+.again :global(#about-vigil) { color: #e3dcf7; }
 .aside { max-width: 38rem; color: #e3dcf7; font: italic 1rem / 1.45 var(--font-heading); }

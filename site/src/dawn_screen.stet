@@ -1,4 +1,5 @@
-// The end of a night, which shows where the player's eye stopped joining the birds.
+// The dawn, which shows where the player's eye stopped joining the birds. A vigil's has the same
+// frame as a night's, around what vigil_dawn.stet draws.
 import browser
 import widgets/toasts
 
@@ -6,27 +7,27 @@ import ./game
 import ./night { Attempt, Night, bend_count }
 import ./round { Pace }
 import ./saved
-import ./title_screen { PacePicker }
+import ./series { Series }
+import ./title_screen { PacePicker, VigilButton, VigilNote }
 
-pub view Dawn(night: Night, pace: Pace) {
+pub view Dawn(series: Series, title: Str, summary: Str, children: view()) {
+  live is_vigil = series is :vigil(_)
+
   <section class="dawn">
     <hgroup>
       <p class="eyebrow">"Dawn"</p>
-      <h1 tabindex="-1" autofocus>{headline(night)}</h1>
-      <p id="summary">{summary(night, pace)}</p>
+      <h1 tabindex="-1" autofocus>{title}</h1>
+      <p id="summary">{summary}</p>
     </hgroup>
-    <ol aria-label="Tonight’s bridges">
-      for i, attempt in night.attempts key i { <Keepsake attempt={attempt}/> }
-    </ol>
-    if saved.best_at(pace) is some(best) {
-      <p id="best">"Your best with a {pace.seconds}-second look is {best}°."</p>
-    }
+    children()
     <div class="again">
       <PacePicker/>
       <div class="buttons">
-        <button on.click={await share(night.number)}>"Share these skies"</button>
-        <button class="primary" on.click={game.another_night()}>"Another night"</button>
+        <button on.click={await share(series)}>"Share these skies"</button>
+        <button class.primary={not @is_vigil} on.click={game.begin_night()}>"Another night"</button>
+        <VigilButton class.primary={@is_vigil}/>
       </div>
+      <VigilNote/>
     </div>
     <p class="aside">
       "Your brain links small edges that line up, before you know that you’re looking. In 1993, "
@@ -35,6 +36,17 @@ pub view Dawn(night: Night, pace: Pace) {
     </p>
     <toasts.ToastList/>
   </section>
+}
+
+pub view NightDawn(night: Night, pace: Pace) {
+  <Dawn series={:night(night)} title={headline(night)} summary={summary(night, pace)}>
+    <ol aria-label="Tonight’s bridges">
+      for i, attempt in night.attempts key i { <Keepsake attempt={attempt}/> }
+    </ol>
+    if saved.best_at(pace) is some(best) {
+      <p id="best">"Your best with a {pace.seconds}-second look is {best}°."</p>
+    }
+  </Dawn>
 }
 
 fn headline(night: Night) -> Text {
@@ -73,10 +85,15 @@ view Keepsake(attempt: Attempt) {
   </li>
 }
 
-fn share(number: Int) {
-  link = "{window.location.origin}{window.location.pathname}?night={number}"
+fn share(series: Series) {
+  (kind, number) = match series {
+    :night(night) => ("night", night.number)
+    :vigil(vigil) => ("vigil", vigil.number)
+  }
+
+  link = "{window.location.origin}{window.location.pathname}?{kind}={number}"
   if await Clipboard.write(link) {
-    toasts.show("Link copied. It begins the same night for a friend.", kind: :success)
+    toasts.show("Link copied. It begins the same {kind} for a friend.", kind: :success)
   } else {
     toasts.show("This browser wouldn’t copy the link, so here it is: {link}", duration: 0s)
   }

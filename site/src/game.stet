@@ -9,11 +9,15 @@ import ./night { Night, NightNumber }
 import ./press { Press }
 import ./round { Pace, Round }
 import ./saved
+import ./series { Series }
+import ./vigil { Vigil }
 
 pub type Screen = title(Demo) | playing(Round) | dawn(Pace)
 
 pub var screen = Screen.title(Demo(0))
-pub var night = Night(invited_night() else random_night())
+
+// The night or the vigil that's being played, or whose dawn it is. The title doesn't use it.
+pub var series = Series.night(Night(0))
 
 // This is none until a key is used, and again once a pointer is.
 pub var needle: Point? = none
@@ -22,37 +26,65 @@ pub var is_flock_recalled = false
 
 pub live can_trace = @screen is :playing(round) and round.can_trace()
 
-// The sky that's being played is at the night's bend, and its verdict is the night's latest.
+// The sky that's being played is at the series' bend, and its verdict is the series' latest.
 tested claim if @screen is :playing(round) {
-  match round.stage {
-    :ended(verdict) => @night.attempts.last()?.verdict == verdict
-    else => @night.next_bend() == round.sky.bend
+  match (round.stage, @series) {
+    (:ended(verdict), :night(night)) => night.attempts.last()?.verdict == verdict
+    (:ended(verdict), :vigil(vigil)) => vigil.finds.last() == (verdict.outcome == :found)
+    else => @series.next_bend() == round.sky.bend
   }
 }
+
+pub live can_leave = @screen is :playing(round)
+  and round.stage is :ended(_)
+  and @series is :vigil(vigil)
+  and not vigil.is_over()
 
 // The finger or mouse that's tracing. Any other is ignored until this one is lifted.
 var pointer: Press? = none
 
-// A link such as ?night=42 asks for that night's skies.
-fn invited_night() -> NightNumber? { NightNumber.of(try (try router.query("night")).to_int()) }
+// A link such as ?night=42 or ?vigil=42 asks for those skies.
+fn invited(kind: Str) -> NightNumber? { NightNumber.of(try (try router.query(kind)).to_int()) }
 
-fn random_night() -> NightNumber { Random.below(1_000_000) }
+// Without this, a reload would go back to the skies that the player was invited to.
+fn forget_link() {
+  if invited("night") is not none or invited("vigil") is not none { router.replace("/") }
+}
+
+// A link's number is only for what's begun from the title.
+fn take_number(linked: NightNumber?) -> NightNumber {
+  if @screen is :title(_) { return linked else Random.below(1_000_000) }
+  forget_link()
+  Random.below(1_000_000)
+}
+
+pub fn begin_night() {
+  @series = :night(Night(take_number(invited("night"))))
+  next_sky()
+}
+
+pub fn begin_vigil() {
+  @series = :vigil(Vigil(take_number(invited("vigil"))))
+  next_sky()
+}
 
 pub fn next_sky() {
-  // A night keeps the pace that it began with, even if another tab changes the setting.
+  // A series keeps the pace that it began with, even if another tab changes the setting.
   pace = if @screen is :playing(round) { round.pace } else { saved.pace }
-  @screen = if @night.deal() is some(sky) { :playing(Round(sky, pace)) } else { :dawn(pace) }
+  show(if @series.deal() is some(sky) { :playing(Round(sky, pace)) } else { :dawn(pace) })
+}
+
+pub fn leave_vigil() {
+  forget_link()
+  show(:title(Demo(0)))
+}
+
+fn show(take next: Screen) {
+  @screen = next
   @pointer = none
   @is_flock_recalled = false
   chimes.hush()
   if @needle is not none { @needle = first_place }
-}
-
-pub fn another_night() {
-  // Without this, a reload would go back to the night that the player was invited to.
-  if invited_night() is not none { router.replace("/") }
-  @night = Night(random_night())
-  next_sky()
 }
 
 pub fn advance(milliseconds: u16, is_calm: Bool) {
@@ -122,12 +154,15 @@ pub fn clear_thread() {
 pub fn end_round() {
   if edit @screen is :playing(round) {
     verdict = round.end() else return
-    @night.record(verdict, round.sky.path())
-    if verdict.outcome == :found {
-      saved.record_find(round.pace, round.sky.bend)
-      chimes.play_find()
-    } else {
-      chimes.play_miss()
+    is_found = verdict.outcome == :found
+    match edit @series {
+      :night(night) => {
+        night.record(verdict, round.sky.path())
+        if is_found { saved.record_find(round.pace, round.sky.bend) }
+      }
+      :vigil(vigil) => vigil.record(is_found)
     }
+
+    if is_found { chimes.play_find() } else { chimes.play_miss() }
   }
 }

@@ -21,12 +21,16 @@
 .bends li[aria-current] { border-color: currentColor; font-weight: 600; }
 .bends li[aria-current]:not(.found) { color: white; }
 
+.progress { display: flex; align-items: center; gap: 0.5rem; margin: 0; color: var(--mist); font-size: 0.85rem; white-space: nowrap; }
+.progress b { padding: 0.15rem 0.5rem; border: 1px solid; border-radius: 1rem; color: white; font-weight: 600; }
+
 .moon { width: 2.6rem; height: 2.6rem; overflow: visible; }
 .moon circle { fill: #161b48; stroke: #565fa8; stroke-width: 0.4; }
 .moon path { fill: #fff6dc; filter: drop-shadow(0 0 2px #fff6dcaa); }
 
 .corner { display: flex; align-items: center; gap: 0.9rem; justify-self: end; }
 .sound { width: 2.6rem; padding: 0; border: 0; background: none; box-shadow: none; color: var(--mist); }
+.leave { min-height: 2.2rem; margin-right: -0.7rem; padding-inline: 0.8rem; color: var(--mist); font-size: 0.85rem; }
 .lanterns { display: flex; gap: 0.6rem; }
 
 .lantern {

@@ -5,29 +5,48 @@ import ./game
 import ./night { Night, bend_at, bend_count, lantern_count }
 import ./round { Round }
 import ./saved
+import ./series { Series }
 import ./verdict { Verdict }
+import ./vigil { Vigil, sky_count }
 
 // The next button takes the place of the last one, so it waits until a double click is over.
 const pause_after_verdict = 900
 
-pub view StatusBar(night: Night, round: Round) {
+pub view StatusBar(series: Series, round: Round) {
   <header class="status-bar">
-    <ol class="bends" aria-label="Bends">
-      for level in 0..bend_count {
-        <li
-          class.found={level < night.bridges_found}
-          aria-current={if bend_at(level) == round.sky.bend { "step" }}
-        >
-          "{bend_at(level)}°"
-        </li>
-      }
-    </ol>
+    match series {
+      :night(night) => <Bends night={night} round={round}/>
+      :vigil(vigil) => <Progress vigil={vigil} round={round}/>
+    }
     <Moon left={round.look_left()}/>
     <div class="corner">
-      <Lanterns lit={night.lanterns}/>
+      if series is :night(night) { <Lanterns lit={night.lanterns}/> }
+      if game.can_leave {
+        <button class="leave" on.click={game.leave_vigil()}>"Leave"</button>
+      }
       <SoundButton/>
     </div>
   </header>
+}
+
+view Bends(night: Night, round: Round) {
+  <ol class="bends" aria-label="Bends">
+    for level in 0..bend_count {
+      <li
+        class.found={level < night.bridges_found}
+        aria-current={if bend_at(level) == round.sky.bend { "step" }}
+      >
+        "{bend_at(level)}°"
+      </li>
+    }
+  </ol>
+}
+
+view Progress(vigil: Vigil, round: Round) {
+  // A sky keeps its place in the count while its verdict is shown.
+  live place = vigil.finds.size + if round.stage is :ended(_) { 0 } else { 1 }
+
+  <p class="progress"><b>"{round.sky.bend}°"</b>" "<span>"{@place} of {sky_count}"</span></p>
 }
 
 view Lanterns(lit: Int) {
@@ -58,8 +77,8 @@ view Moon(left: F64) {
   </svg>
 }
 
-pub view Prompt(night: Night, round: Round) {
-  live words = words_for(round)
+pub view Prompt(series: Series, round: Round) {
+  live words = words_for(series, round)
 
   <footer class="prompt">
     <p role="status"><strong>{@words.0}</strong>" "<span>{@words.1}</span></p>
@@ -67,7 +86,7 @@ pub view Prompt(night: Night, round: Round) {
       if round.can_trace() {
         <TracingButtons has_thread={not round.thread.is_empty()}/>
       } else if round.stage is :ended(_) and round.stage_time >= pause_after_verdict {
-        <OnwardButtons bend={round.sky.bend} next_bend={night.next_bend()}/>
+        <OnwardButtons bend={round.sky.bend} next_bend={series.next_bend()}/>
       }
     </div>
   </footer>
@@ -100,7 +119,7 @@ view OnwardButtons(bend: Int, next_bend: Int?) {
 }
 
 // A headline, and a line to go under it.
-fn words_for(round: Round) -> (Text, Text) {
+fn words_for(series: Series, round: Round) -> (Text, Text) {
   match round.stage {
     :waiting =>
       ("The magpies are gathering…", "This bridge bends about {round.sky.bend}° at every bird.")
@@ -108,15 +127,18 @@ fn words_for(round: Round) -> (Text, Text) {
       ("Your thread reaches both banks.", "Press Cross here, carry on, or start over.")
     :moonlit => ("Trace the bridge from bank to bank.", "Its birds line up head to tail.")
     :dark => ("The moon has gone.", "Finish from memory. There’s no hurry now.")
-    :ended(verdict) => words_for_verdict(verdict, round.thread.is_empty())
+    :ended(verdict) => words_for_verdict(series, verdict, round.thread.is_empty())
   }
 }
 
-fn words_for_verdict(verdict: Verdict, gave_up: Bool) -> (Text, Text) {
+fn words_for_verdict(series: Series, verdict: Verdict, gave_up: Bool) -> (Text, Text) {
   followed = "You followed {verdict.touched} of its {verdict.span} birds"
   match verdict.outcome {
     :found => ("The bridge holds, and the stars meet.", "{followed}.")
-    :too_few_birds if gave_up => ("Here it was.", "A lantern goes out.")
+    :too_few_birds if gave_up => match series {
+      :night(_) => ("Here it was.", "A lantern goes out.")
+      :vigil(_) => ("Here it was.", "That counts as a miss.")
+    }
     :too_few_birds => ("The bridge was here.", "{followed}, which is too few.")
     :wandered => ("The bridge was here.", "{followed}, but strayed too far.")
   }

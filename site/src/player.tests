@@ -1,4 +1,4 @@
-// Helpers that play the page as a person would. They all play night 7.
+// Helpers that play the page as a person would. They all play night 7 or vigil 7.
 import test_tabs { BrowserTab, css, open_blank_tab, wait }
 
 import ./frame { Box, Frame }
@@ -6,15 +6,16 @@ import ./geometry { Point }
 import ./night { Night }
 import ./sky { Sky }
 import ./verdict { Verdict }
+import ./vigil { Vigil }
 
 pub fn canvas() -> Text { css("canvas") }
 
-pub fn open_game(width: Int = 900, height: Int = 620) -> BrowserTab {
+pub fn open_game(width: Int = 900, height: Int = 620, link: Str = "/?night=7") -> BrowserTab {
   tab = open_blank_tab()
   tab.resize(width, height)
   tab.add_touch_screen()
   tab.set_frame_rate(5)
-  tab.visit("/?night=7")
+  tab.visit(link)
   tab
 }
 
@@ -91,4 +92,39 @@ pub fn play_night(tab: BrowserTab, finds: [Bool]) {
     tab.click(css(".prompt .primary"))
     wait(1600ms)
   }
+}
+
+// The sky of vigil 7 that follows these verdicts, where F is a find and M is a miss.
+pub fn vigil_sky_after(verdicts: Str) -> Sky {
+  var vigil = Vigil(7)
+  for letter in verdicts.bytes { vigil.record(letter == 'F') }
+  vigil.deal() else panic("the vigil is over")
+}
+
+pub fn progress(tab: BrowserTab) -> Text { tab.texts(css(".progress")).join("") }
+
+// Begins a vigil, and stops at the last of these verdicts. Returns what the bar said of each sky.
+pub fn play_vigil(tab: BrowserTab, verdicts: Str) -> List<Text> {
+  // Sixteen skies take a while to paint, so they get as few frames as keep the clock true.
+  tab.set_frame_rate(4)
+  tab.click("Keep a vigil")
+  var bars = List<Text>()
+  for i, letter in verdicts.bytes {
+    if i > 0 { go_on(tab) }
+    wait(1500ms)
+    bars.push(progress(tab))
+    if letter == 'F' {
+      trace_through(tab, vigil_sky_after(verdicts[..i]).path())
+    } else {
+      tab.click("I can’t find it")
+    }
+  }
+
+  bars
+}
+
+// Goes on from a verdict to the next sky, or to the dawn.
+pub fn go_on(tab: BrowserTab) {
+  wait(1s)
+  tab.click(css(".prompt .primary"))
 }

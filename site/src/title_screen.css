@@ -15,12 +15,13 @@ h1 {
   flex-wrap: wrap;
   align-items: center;
   justify-content: center;
-  gap: 0.75rem 1.5rem;
+  gap: 0.5rem 1.5rem;
   padding-block: 1.25rem 1rem;
 }
 
-.invitation p { flex-basis: 100%; margin: 0; color: var(--mist); font-size: 0.85rem; text-align: center; }
-.invitation > .primary { min-width: 11rem; min-height: 3rem; font-size: 1.1rem; }
+#about-vigil, .controls { flex-basis: 100%; margin: 0; color: var(--mist); font-size: 0.85rem; text-align: center; }
+.controls { margin-top: -0.4rem; }
+.invitation .buttons button { min-width: 8.5rem; min-height: 3rem; font-size: 1.1rem; }
 
 .paces {
   display: flex;
@@ -40,8 +41,14 @@ h1 {
 
 @media (max-width: 40rem), (max-height: 30rem) {
   .story, .invitation { padding-block: 0.6rem; }
-  .invitation p { display: none; }
+  .invitation .buttons button { min-height: 2.6rem; font-size: 1rem; }
+  .controls { display: none; }
   .story p { font-size: 0.875rem; line-height: 1.35; }
+}
+
+@media (max-height: 30rem) {
+  .invitation { gap: 0.3rem 0.75rem; }
+  .invitation .buttons button { min-width: 0; padding-inline: 1rem; }
 }
 
 @media (max-width: 22rem) {

@@ -19,9 +19,23 @@ pub view Story() {
 pub view Invitation() {
   <footer class="invitation">
     <PacePicker/>
-    <button class="primary" autofocus on.click={game.next_sky()}>"Begin"</button>
-    <p>"Drag along the birds, tap them in turn, or use the arrow keys, Space and Enter."</p>
+    <div class="buttons">
+      <button class="primary" autofocus on.click={game.begin_night()}>"Begin"</button>
+      <VigilButton/>
+    </div>
+    <VigilNote/>
+    <p class="controls">
+      "Drag along the birds, tap them in turn, or use the arrow keys, Space and Enter."
+    </p>
   </footer>
+}
+
+pub view VigilButton(...button) {
+  <button ... aria-describedby="about-vigil" on.click={game.begin_vigil()}>"Keep a vigil"</button>
+}
+
+pub view VigilNote() {
+  <p id="about-vigil">"A vigil is sixteen skies, to find where your eye really stops."</p>
 }
 
 pub view PacePicker() {

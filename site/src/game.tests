@@ -1,0 +1,76 @@
+// These play vigils, from the title to the dawn.
+import test_tabs { css, wait }
+
+import ./player {
+  click_and_wait_for_moon, detail, go_on, headline, open_game, play_night, play_vigil, progress,
+  trace_through, vigil_sky_after,
+}
+
+with test_tabs
+
+const holds = "The bridge holds, and the stars meet."
+
+test "giving up sixteen times plays a whole vigil, which can't be left at the last verdict" {
+  set_time_limit(5m)
+  tab = open_game(320, 568)
+  bars = play_vigil(tab, "M".repeat(16))
+  expect bars == ["30° 1 of 16", "25° 2 of 16"] + List.filled_by(14, i => "20° {i + 3} of 16")
+  expect detail(tab) == "That counts as a miss." and tab.count(css(".lantern")) == 0
+  wait(1s)
+  expect progress(tab) == "20° 16 of 16" and not tab.is_visible("Leave")
+  tab.click("See the dawn")
+  expect tab.texts(css("h1")) == ["Your eye stops at 20° or less"]
+  expect tab.texts(css("#summary")) == ["You found 0 of 16 bridges, with a 6-second look."]
+}
+
+test "a perfect vigil reads 80 degrees or beyond, and saves no best" {
+  set_time_limit(10m)
+  tab = open_game(320, 568, link: "/?vigil=7")
+  bends = play_vigil(tab, "F".repeat(16)).filter_map(bar => bar.first_bytes(2).to_int())
+  expect bends == [30, 40, 50, 60, 70] + List.filled(11, 80)
+  go_on(tab)
+  expect tab.texts(css("h1")) == ["Your eye stops at 80° or beyond"]
+  expect tab.stored(:local, "magpie-bridge.bests") is none
+}
+
+test "a vigil can be left after a verdict, and the next has other skies" {
+  set_time_limit(120s)
+  tab = open_game(link: "/?vigil=7")
+  click_and_wait_for_moon(tab, "Keep a vigil")
+  expect not tab.is_visible("Leave")
+  trace_through(tab, vigil_sky_after("").path())
+  expect headline(tab) == holds and progress(tab) == "30° 1 of 16"
+  wait(1s)
+  expect tab.is_visible("On to 40°")
+  tab.click("Leave")
+  expect tab.is_focused("Begin") and tab.address() == "/"
+
+  click_and_wait_for_moon(tab, "Keep a vigil")
+  trace_through(tab, vigil_sky_after("").path())
+  expect headline(tab) == "The bridge was here." and progress(tab) == "30° 1 of 16"
+}
+
+test "a vigil keeps its look when another tab changes the setting" {
+  tab = open_game()
+  _ = play_vigil(tab, "M")
+  tab.store(:local, "magpie-bridge.settings", `{"pace":"glance"}`)
+  go_on(tab)
+  wait(6s)
+  expect headline(tab) == "Trace the bridge from bank to bank."
+}
+
+test "the title and a night's dawn offer a vigil, and say what it is" {
+  set_time_limit(120s)
+  note = "A vigil is sixteen skies, to find where your eye really stops."
+  tab = open_game(320, 568)
+  expect tab.is_visible(note)
+  click_and_wait_for_moon(tab, "Begin")
+  tab.click("I can’t find it")
+  expect not tab.is_visible("Leave")
+  go_on(tab)
+  wait(2s)
+  play_night(tab, [false; 2])
+  expect tab.is_visible(note)
+  tab.click("Keep a vigil")
+  expect progress(tab) == "30° 1 of 16" and tab.address() == "/"
+}
