@@ -124,8 +124,8 @@ fn ripple(y: F64, phase: F64) -> F64 {
   F64(swell) * (y / 105.0 + phase).sin() + F64(wavelet) * (y / 43.0 - 2.0 * phase).sin()
 }
 
-// Past the birds' reach the river deepens to blue and then thins away, so that the words above and below
-// it can be read.
+// Past the birds' reach the river deepens to blue and then thins away, so that the words above and
+// below it can be read.
 fn fade_out(pen: Pen, from: F64, direction: F64) {
   pen.global_composite_operation = :source_atop
   wash(pen, from, direction, [(0.02, 0.0), (0.11, 0.16), (0.16, 0.55), (0.22, 0.86), (0.32, 1.0)])

@@ -1,0 +1,31 @@
+figure {
+  position: relative;
+  width: min(100%, 46rem);
+  margin: 0;
+  padding: 1.5rem clamp(0.5rem, 2.5vw, 1.5rem) 0.75rem;
+  border: 1px solid #b9c1ee22;
+  border-radius: 0.8rem;
+  background: #090c2488;
+}
+
+svg { overflow: visible; }
+
+/* The margins hold the numbers along each side. */
+.chart { display: block; width: calc(100% - 1.8rem); height: clamp(8rem, 22vh, 14rem); margin: 0 0 2.5rem 1.8rem; }
+text { fill: var(--mist); font-size: clamp(0.6rem, 2vw, 0.8rem); }
+.degrees { text-anchor: end; dominant-baseline: central; }
+.place { text-anchor: middle; }
+
+.rule { stroke: #b9c1ee22; }
+.step { stroke: #b9c1ee99; stroke-width: 1.5; }
+.reading { stroke: #ff7d8c; stroke-width: 2; stroke-dasharray: 7 4; }
+.star { fill: var(--gold); filter: drop-shadow(0 0 4px #ffb046); }
+.ring { fill: #12153f; stroke: var(--mist); stroke-width: 1.5; }
+
+figcaption { display: flex; flex-wrap: wrap; justify-content: center; gap: 0.2rem 1.1rem; margin: 0; color: var(--mist); font-size: 0.9rem; }
+figcaption span { display: flex; align-items: center; gap: 0.35rem; }
+figcaption svg { width: 1.1rem; height: 1.1rem; }
+
+@media (max-width: 30rem) {
+  .chart :is(.star, .ring) { scale: 0.8; }
+}
