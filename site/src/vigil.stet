@@ -28,6 +28,15 @@ pub fn Reading.words(self) -> Text {
   }
 }
 
+// Whether any vigil has this reading. Ten like verdicts in a row leave only a few.
+pub fn Reading.is_possible(self) -> Bool {
+  match @wording {
+    :or_less => @degrees is 20..=23 | 25 | 28 | 31 | 34 | 38 | 43 | 48 | 53
+    :about => @degrees > 20
+    :or_beyond => @degrees is 48 | 53 | 58 | 62 | 66 | 70 | 73 | 75 | 77 | 79 | 80
+  }
+}
+
 // `finds` says of each sky so far whether its bridge was found.
 pub type Vigil { pub readonly number: NightNumber, pub readonly finds: List<Bool> = [] }
   claim @finds.size <= sky_count

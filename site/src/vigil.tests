@@ -72,6 +72,17 @@ test "every possible vigil reads as a plain model says, and no lower for one mor
   }
 }
 
+test "a reading counts as possible just when some vigil gives it" {
+  set_time_limit(5m)
+  given = Set.of(List.filled_by(1 << 16, run => vigil_of(run).reading()))
+  expect every degrees in 20..=80 {
+    every wording in Wording.all {
+      reading = Reading { degrees, wording }
+      reading.is_possible() == given.has(reading)
+    }
+  }
+}
+
 // Every sky of a vigil, in a few characters each.
 fn fingerprints(verdicts: Str, number: NightNumber = 7) -> List<Text> {
   List.filled_by(verdicts.size, i => fingerprint(played(verdicts[..i], number: number).deal()))
