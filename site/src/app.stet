@@ -35,8 +35,14 @@ claim before Vigil.record(_, is_found) {
   any Round.end(_) returned some(given) { is_found == (given.outcome == :found) }
 }
 
-// A vigil never changes a best.
+// A vigil never changes a best, and a night never changes the history.
 claim before saved.record_find(_, _) { game.series is :night(_) }
+claim before saved.record_vigil(vigil, _) { game.series is :vigil(played) and played == vigil }
+
+// A vigil is kept only as a round ends, and under that round's pace.
+claim before saved.record_vigil(_, pace) {
+  any Round.end(ended) returned some(_) { pace == ended.pace }
+}
 
 // A best is saved only for a bridge that was found, at that round's own pace and bend.
 claim before saved.record_find(pace, bend) {

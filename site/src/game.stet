@@ -19,6 +19,9 @@ pub var screen = Screen.title(Demo(0))
 // The night or the vigil that's being played, or whose dawn it is. The title doesn't use it.
 pub var series = Series.night(Night(0))
 
+// Whether the vigil that was last finished went into the history.
+pub var was_vigil_kept = false
+
 // This is none until a key is used, and again once a pointer is.
 pub var needle: Point? = none
 
@@ -156,11 +159,13 @@ pub fn end_round() {
     verdict = round.end() else return
     is_found = verdict.outcome == :found
     match edit @series {
-      :night(night) => {
-        night.record(verdict, round.sky.path())
-        if is_found { saved.record_find(round.pace, round.sky.bend) }
-      }
+      :night(night) => night.record(verdict, round.sky.path())
       :vigil(vigil) => vigil.record(is_found)
+    }
+
+    match @series {
+      :night(_) => if is_found { saved.record_find(round.pace, round.sky.bend) }
+      :vigil(vigil) => if vigil.is_over() { @was_vigil_kept = saved.record_vigil(vigil, round.pace) }
     }
 
     if is_found { chimes.play_find() } else { chimes.play_miss() }

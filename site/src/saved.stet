@@ -1,9 +1,13 @@
 // What the browser remembers between visits.
 import json { Json }
+import locale
 import storage
+import time
 
 import ./bridge { Bend }
+import ./history { Entry, History }
 import ./round { Pace }
+import ./vigil { Vigil }
 
 data Settings { pace: Pace = :look, is_muted: Bool = false }
 Settings is Json
@@ -14,6 +18,7 @@ Bests is Json
 
 live settings = storage.slot("magpie-bridge.settings", Settings {})
 live bests = storage.slot("magpie-bridge.bests", Bests {})
+live history = storage.slot("magpie-bridge.history", History())
 
 pub live pace = @settings.value.pace
 pub live is_muted = @settings.value.is_muted
@@ -26,4 +31,14 @@ pub fn best_at(played: Pace) -> Int? { @bests.value.bends.get(played.name) }
 
 pub fn record_find(played: Pace, bend: Bend) {
   @bests.change(it => it.bends[played.name] = max(bend, it.bends.get(played.name) else 0))
+}
+
+pub fn history_at(played: Pace) -> List<Entry> { @history.value.at(played) }
+
+// Returns whether the vigil was kept, which it isn't if its number is already in the history.
+pub fn record_vigil(vigil: Vigil, played: Pace) -> Bool {
+  // A browser that doesn't know its own time zone keeps its clock in UTC.
+  now = Clock.now()
+  today = locale.local_date(now) else time.date(now)
+  @history.change(it => it.keep(vigil, played, today))
 }

@@ -26,6 +26,27 @@ figcaption { display: flex; flex-wrap: wrap; justify-content: center; gap: 0.2re
 figcaption span { display: flex; align-items: center; gap: 0.35rem; }
 figcaption svg { width: 1.1rem; height: 1.1rem; }
 
+h2 { margin: 0; font: 1.15rem var(--font-heading); letter-spacing: 0; }
+.history { display: grid; gap: 0.6rem; width: min(100%, 46rem); }
+.history p { margin: 0; color: var(--mist); text-wrap: balance; }
+#not-kept { margin-bottom: 0.5rem; color: var(--gold); }
+.history ol { display: flex; flex-wrap: wrap; justify-content: center; gap: 0.5rem; margin: 0; padding: 0; list-style: none; }
+
+.history li {
+  display: grid;
+  width: 8.5rem;
+  margin: 0;
+  padding: 0.35rem 0;
+  border: 1px solid #b9c1ee22;
+  border-radius: 0.8rem;
+  background: #090c2488;
+  font-size: 0.95rem;
+  line-height: 1.35;
+}
+
+.history li[aria-current="true"] { border-color: #ffcd7399; color: var(--gold); }
+time { color: var(--mist); font-size: 0.8rem; }
+
 @media (max-width: 30rem) {
   .chart :is(.star, .ring) { scale: 0.8; }
 }

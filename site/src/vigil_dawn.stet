@@ -1,6 +1,10 @@
-// The end of a vigil, with its reading and a chart of how it got there.
+// The end of a vigil, with its reading, a chart of how it got there, and the readings before it.
+import locale
+
 import ./dawn_screen { Dawn }
+import ./game
 import ./round { Pace }
+import ./saved
 import ./vigil { Reading, Vigil, sky_count }
 
 pub view VigilDawn(vigil: Vigil, pace: Pace) {
@@ -13,6 +17,7 @@ pub view VigilDawn(vigil: Vigil, pace: Pace) {
     summary="You found {found} of {sky_count} bridges, with a {pace.seconds}-second look."
   >
     <Chart vigil={vigil} reading={reading}/>
+    <Readings vigil={vigil} pace={pace}/>
   </Dawn>
 }
 
@@ -71,6 +76,29 @@ view Mark(is_found: Bool) {
   } else {
     <circle class="ring" r="4.5"/>
   }
+}
+
+view Readings(vigil: Vigil, pace: Pace) {
+  live entries = saved.history_at(pace)
+
+  <div class="history">
+    if not game.was_vigil_kept {
+      <p id="not-kept">"You’ve seen these skies before, so this reading isn’t kept."</p>
+    }
+    <h2 id="history">"Your vigils with a {pace.seconds}-second look"</h2>
+    if @entries.is_empty() {
+      <p>"None has been kept yet."</p>
+    } else {
+      <ol aria-labelledby="history">
+        for entry in @entries key entry.number {
+          <li aria-current={game.was_vigil_kept and entry.number == vigil.number}>
+            <b>{entry.reading.words()}</b>" "
+            <time datetime="{entry.date}">{locale.date(entry.date)}</time>
+          </li>
+        }
+      </ol>
+    }
+  </div>
 }
 
 fn column(index: Int) -> Text { "{100.0 * (F64(index) + 0.5) / F64(sky_count)}%" }
