@@ -51,6 +51,10 @@ claim before saved.record_find(pace, bend) {
   }
 }
 
+// Only picking a look changes the saved choice, so a link never does.
+claim never uses saved.choose_pace except [game.pick_pace]
+claim never uses game.pick_pace except [title_screen.PacePicker]
+
 // No note is begun while the sound is muted.
 claim before chimes.open_audio() { not saved.is_muted }
 

@@ -1,16 +1,16 @@
 // The dawn, which shows where the player's eye stopped joining the birds. A vigil's has the same
 // frame as a night's, around what vigil_dawn.stet draws.
-import browser
 import widgets/toasts
 
 import ./game
+import ./link
 import ./night { Attempt, Night, bend_count }
 import ./round { Pace }
 import ./saved
 import ./series { Series }
 import ./title_screen { PacePicker, VigilButton, VigilNote }
 
-pub view Dawn(series: Series, title: Str, summary: Str, children: view()) {
+pub view Dawn(series: Series, pace: Pace, title: Str, summary: Str, children: view()) {
   live is_vigil = series is :vigil(_)
 
   <section class="dawn">
@@ -23,7 +23,7 @@ pub view Dawn(series: Series, title: Str, summary: Str, children: view()) {
     <div class="again">
       <PacePicker/>
       <div class="buttons">
-        <button on.click={await share(series)}>"Share these skies"</button>
+        <button on.click={await share(series, pace)}>"Share these skies"</button>
         <button class.primary={not @is_vigil} on.click={game.begin_night()}>"Another night"</button>
         <VigilButton class.primary={@is_vigil}/>
       </div>
@@ -39,7 +39,7 @@ pub view Dawn(series: Series, title: Str, summary: Str, children: view()) {
 }
 
 pub view NightDawn(night: Night, pace: Pace) {
-  <Dawn series={:night(night)} title={headline(night)} summary={summary(night, pace)}>
+  <Dawn series={:night(night)} pace={pace} title={headline(night)} summary={summary(night, pace)}>
     <ol aria-label="Tonight’s bridges">
       for i, attempt in night.attempts key i { <Keepsake attempt={attempt}/> }
     </ol>
@@ -85,16 +85,12 @@ view Keepsake(attempt: Attempt) {
   </li>
 }
 
-fn share(series: Series) {
-  (kind, number) = match series {
-    :night(night) => ("night", night.number)
-    :vigil(vigil) => ("vigil", vigil.number)
-  }
-
-  link = "{window.location.origin}{window.location.pathname}?{kind}={number}"
-  if await Clipboard.write(link) {
+fn share(series: Series, pace: Pace) {
+  address = link.to(series, pace)
+  kind = if series is :vigil(_) { "vigil" } else { "night" }
+  if await Clipboard.write(address) {
     toasts.show("Link copied. It begins the same {kind} for a friend.", kind: :success)
   } else {
-    toasts.show("This browser wouldn’t copy the link, so here it is: {link}", duration: 0s)
+    toasts.show("This browser wouldn’t copy the link, so here it is: {address}", duration: 0s)
   }
 }

@@ -38,7 +38,7 @@ test "a night with no finds gets a hint, can be shared, and leads to a fresh one
   expect tab.texts(css("h1")) == ["The stars didn’t meet tonight"] and tab.count(css("#best")) == 0
   expect tab.has_text(css("#summary"), "A longer look helps too.")
   tab.click("Share these skies")
-  expect tab.copied()?.ends_with("/?night=7") == true
+  expect tab.copied()?.ends_with("/?night=7&look=6") == true
 
   tab.click("Another night")
   wait(400ms)

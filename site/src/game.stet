@@ -1,9 +1,8 @@
 // The state of the game, and everything that the player can do to it.
-import router
-
 import ./chimes
 import ./demo { Demo }
 import ./geometry { Point }
+import ./link
 import ./needle { first_place, moved }
 import ./night { Night, NightNumber }
 import ./press { Press }
@@ -46,39 +45,41 @@ pub live can_leave = @screen is :playing(round)
 // The finger or mouse that's tracing. Any other is ignored until this one is lifted.
 var pointer: Press? = none
 
-// A link such as ?night=42 or ?vigil=42 asks for those skies.
-fn invited(kind: Str) -> NightNumber? { NightNumber.of(try (try router.query(kind)).to_int()) }
+// A link's look stands in for the saved choice until the player picks one.
+var linked_pace = link.pace()
 
-// Without this, a reload would go back to the skies that the player was invited to.
-fn forget_link() {
-  if invited("night") is not none or invited("vigil") is not none { router.replace("/") }
+pub live chosen_pace = @linked_pace else saved.pace
+
+pub fn pick_pace(picked: Pace) {
+  @linked_pace = none
+  saved.choose_pace(picked)
 }
 
 // A link's number is only for what's begun from the title.
 fn take_number(linked: NightNumber?) -> NightNumber {
   if @screen is :title(_) { return linked else Random.below(1_000_000) }
-  forget_link()
+  link.forget()
   Random.below(1_000_000)
 }
 
 pub fn begin_night() {
-  @series = :night(Night(take_number(invited("night"))))
+  @series = :night(Night(take_number(link.night_number())))
   next_sky()
 }
 
 pub fn begin_vigil() {
-  @series = :vigil(Vigil(take_number(invited("vigil"))))
+  @series = :vigil(Vigil(take_number(link.vigil_number())))
   next_sky()
 }
 
 pub fn next_sky() {
   // A series keeps the pace that it began with, even if another tab changes the setting.
-  pace = if @screen is :playing(round) { round.pace } else { saved.pace }
+  pace = if @screen is :playing(round) { round.pace } else { @chosen_pace }
   show(if @series.deal() is some(sky) { :playing(Round(sky, pace)) } else { :dawn(pace) })
 }
 
 pub fn leave_vigil() {
-  forget_link()
+  link.forget()
   show(:title(Demo(0)))
 }
 
@@ -165,7 +166,9 @@ pub fn end_round() {
 
     match @series {
       :night(_) => if is_found { saved.record_find(round.pace, round.sky.bend) }
-      :vigil(vigil) => if vigil.is_over() { @was_vigil_kept = saved.record_vigil(vigil, round.pace) }
+      :vigil(vigil) => if vigil.is_over() {
+        @was_vigil_kept = saved.record_vigil(vigil, round.pace)
+      }
     }
 
     if is_found { chimes.play_find() } else { chimes.play_miss() }

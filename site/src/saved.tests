@@ -65,10 +65,9 @@ test "a vigil is kept at its sixteenth verdict, and not again at another look" {
   _ = play_vigil(first, misses)
   first.close()
 
-  tab = open_vigil(7)
+  tab = open_game(320, 568, link: "/?vigil=7&look=12")
   expect stored_numbers(tab, :look) == [7]
   before = tab.stored(:local, key)
-  tab.click("Gaze 12 s")
   finish_vigil(tab)
   expect tab.texts(css("h1")) == ["Your eye stops at 20° or less"] and tab.is_visible(not_kept)
   expect readings(tab) == [] and tab.is_visible("None has been kept yet.")

@@ -2,8 +2,8 @@
 import icons { Icon }
 
 import ./game
+import ./link
 import ./round { Pace }
-import ./saved
 
 pub view Story() {
   <header class="story">
@@ -17,11 +17,13 @@ pub view Story() {
 }
 
 pub view Invitation() {
+  live is_vigil_main = link.vigil_number() is not none
+
   <footer class="invitation">
     <PacePicker/>
     <div class="buttons">
-      <button class="primary" autofocus on.click={game.begin_night()}>"Begin"</button>
-      <VigilButton/>
+      <button class.primary={not @is_vigil_main} autofocus={not @is_vigil_main} on.click={game.begin_night()}>"Begin"</button>
+      <VigilButton class.primary={@is_vigil_main} autofocus={@is_vigil_main}/>
     </div>
     <VigilNote/>
     <p class="controls">
@@ -42,7 +44,7 @@ pub view PacePicker() {
   <div class="paces" role="group" aria-label="How long the moon stays out">
     <Icon name={icons.moon}/>
     for pace in Pace.all {
-      <button aria-pressed={pace == saved.pace} on.click={saved.choose_pace(pace)}>
+      <button aria-pressed={pace == game.chosen_pace} on.click={game.pick_pace(pace)}>
         "{pace.label} " <small>"{pace.seconds} s"</small>
       </button>
     }

@@ -13,6 +13,7 @@ pub view VigilDawn(vigil: Vigil, pace: Pace) {
 
   <Dawn
     series={:vigil(vigil)}
+    pace={pace}
     title={headline(reading)}
     summary="You found {found} of {sky_count} bridges, with a {pace.seconds}-second look."
   >
