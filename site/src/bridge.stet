@@ -141,7 +141,7 @@ fn choose_side(last_side: F64, course: F64, bend: Bend, must_curl: Bool, edit rn
 
 // A sharp bridge needs nearly all of its birds just to get across. So it eases its turns, and takes
 // its long steps toward the far bank, which leaves it more birds to roam with.
-fn is_short_of_birds(bend: Bend) -> Bool { bend >= 70 }
+fn is_short_of_birds(bend: Bend) -> Bool { bend >= 65 }
 
 fn choose_turn(bend: Bend, edit rng: Rng) -> Int {
   is_eased = is_short_of_birds(bend) and rng.chance(0.7)
@@ -161,8 +161,12 @@ fn step_length(bend: Bend, is_gaining: Bool, edit rng: Rng) -> F64 {
 }
 
 // A bridge swings at least this far, so that a straight guess seldom wins. A sharp one has to swing
-// further, since its own wiggles make up more of that.
-fn least_swing(bend: Bend) -> F64 { F64(240 + 2 * bend) }
+// further, since its own wiggles make up more of that. At 75 degrees it takes a little more again
+// to keep a tuned guess under one win in ten. No night has that bend, so no night's skies depend on
+// it.
+fn least_swing(bend: Bend) -> F64 {
+  F64(240 + 2 * bend + if bend == 75 { 40 } else { 0 })
+}
 
 // The breadth of the strip that the birds fill, around the line between the first and the last.
 fn swing(birds: [Bird]) -> F64 {

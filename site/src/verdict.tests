@@ -117,9 +117,9 @@ test "a shape that's tuned to win blindly wins at most one time in ten" {
   expect paths(each(80, 70), 300).count(path => judge(stitches, path).outcome == :found) <= 30
 }
 
-// This is the best that the search has found against today's skies. It was tuned on nights 0 to
+// This is the best that an earlier search found against today's skies. It was tuned on nights 0 to
 // 2047.
-const best_guess = [
+const broad_guess = [
   (-29, 723), (142, 719), (122, 400), (259, 435), (269, 633), (390, 616), (379, 471), (423, 403),
   (529, 561), (515, 559), (592, 556), (584, 346), (766, 383), (704, 539), (789, 562), (859, 492),
   (876, 415), (967, 435), (916, 590), (1056, 563), (1076, 529), (1137, 567), (1170, 625),
@@ -128,9 +128,9 @@ const best_guess = [
   (1292, 663), (1148, 714), (1153, 727), (1171, 709), (1405, 719),
 ]
 
-test "the best blind guess that's known wins at most one night's last sky in ten" {
+test "a broad zigzag wins at most one night's last sky in ten" {
   set_time_limit(10m)
-  stitches = traced(best_guess.map(((x, y)) => at(x, y)))
+  stitches = traced(broad_guess.map(((x, y)) => at(x, y)))
   var wins = 0
   for number in 2048..2848 {
     var night = Night(number)
@@ -143,6 +143,46 @@ test "the best blind guess that's known wins at most one night's last sky in ten
   }
 
   expect wins <= 80
+}
+
+// This won over a tenth of the skies at 75 degrees, until their bridges were made to swing further.
+const guess_for_vigils = [
+  (1403, 855), (1401, -13), (571, -30), (478, -30), (1430, -30), (417, -30), (1430, -3), (-12, -2),
+  (-4, 852), (1150, 841), (-30, 846), (-13, 150), (430, 163), (450, 364), (212, 362), (166, 260),
+  (235, 248), (620, 240), (556, 418), (644, 456), (791, 423), (882, 592), (922, 584), (779, 437),
+  (863, 518), (781, 454), (859, 515), (709, 378), (715, 342), (713, 389), (869, 530), (777, 450),
+  (833, 372), (748, 537), (1004, 421), (1030, 553), (1126, 508), (1249, 621), (1264, 688),
+  (998, 673),
+]
+
+test "a shape that's tuned to a vigil's sharp bends wins at most one time in ten" {
+  set_time_limit(10m)
+  stitches = traced(guess_for_vigils.map(((x, y)) => at(x, y)))
+  expect paths(each(65, 75), 500).count(path => judge(stitches, path).outcome == :found) <= 50
+}
+
+// A lap just outside the river is free, and touches the birds that are nearest to its edges.
+const lap = [
+  (-30, -3), (1600, -3), (1403, -200), (1403, -30), (1403, 1040), (1600, 843), (1430, 843),
+  (-200, 843), (-3, 1040), (-3, 870), (-3, -30),
+]
+
+// This is the best that a search has found to follow that lap. It was tuned on 4,096 other skies.
+const after_lap = [
+  (-3, 119), (-30, 119), (-28, 653), (-19, 762), (-30, 839), (-30, 860), (97, 858), (-30, 851),
+  (-26, 394), (136, 394), (227, 595), (286, 519), (289, 419), (504, 495), (576, 553), (633, 663),
+  (745, 643), (598, 650), (629, 665), (749, 637), (472, 694), (335, 650), (396, 564), (630, 649),
+  (696, 651), (775, 685), (595, 641), (723, 647), (657, 722), (675, 614), (675, 560), (654, 678),
+  (824, 500), (871, 677), (981, 621), (942, 442), (1088, 408), (1091, 582), (1161, 619),
+  (1228, 577), (1218, 308),
+]
+
+// This records a limit that README.md states. It isn't a rule to keep.
+test "the best blind guess that's known wins about 12 in 100 of the sharpest skies" {
+  set_time_limit(10m)
+  stitches = traced((lap[..] + after_lap).map(((x, y)) => at(x, y)))
+  wins = paths(80, 1000).count(path => judge(stitches, path).outcome == :found)
+  expect 100 < wins <= 130
 }
 
 data Chain { places: List<Point>, sharpest_turn: Int }

@@ -122,6 +122,6 @@ test "a vigil's link deals the skies that it always has" {
   set_time_limit(120s)
   expect fingerprints("MMFFFFFFFFFFFFMF").chunks(8).map(half => half.join(" ")) == [
     "3df2b5 b4f4f6 4fe77b 12395e 5b3ac2 3c7c0f 8b3e5d 78c936",
-    "b5abe7 3ef0d0 9a72ab 4d5106 965f3a a30383 e77c58 f72a20",
+    "b5abe7 3ef0d0 9a72ab fdc903 965f3a 6d15f9 e77c58 b1b573",
   ]
 }
