@@ -22,7 +22,13 @@ pub view Invitation() {
   <footer class="invitation">
     <PacePicker/>
     <div class="buttons">
-      <button class.primary={not @is_vigil_main} autofocus={not @is_vigil_main} on.click={game.begin_night()}>"Begin"</button>
+      <button
+        class.primary={not @is_vigil_main}
+        autofocus={not @is_vigil_main}
+        on.click={game.begin_night()}
+      >
+        "Begin"
+      </button>
       <VigilButton class.primary={@is_vigil_main} autofocus={@is_vigil_main}/>
     </div>
     <VigilNote/>

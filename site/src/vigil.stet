@@ -138,6 +138,7 @@ pub proof fn a_find_never_lowers_the_reading(worse: Vigil, better: Vigil) {
     and low.degrees <= high.degrees
     and Int(low.wording) <= Int(high.wording)
 
+  // No sky is any gentler, so neither is the mean of ten of them.
   prove every n in 0..=16 {
     bend_after(worse.finds[..n]) <= bend_after(better.finds[..n])
   } by {
@@ -145,6 +146,7 @@ pub proof fn a_find_never_lowers_the_reading(worse: Vigil, better: Vigil) {
   }
 }
 
+// The worse run can only take the long step while the better one has no miss either.
 proof fn a_find_never_lowers_the_bend(worse: [Bool], better: [Bool]) {
   require worse.size == better.size and every i in 0..worse.size { better[i] or not worse[i] }
 
