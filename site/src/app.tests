@@ -92,6 +92,21 @@ test "a scribble over everything doesn't count" {
   expect detail(tab).ends_with("but strayed too far.")
 }
 
+test "a lap outside the river follows no bird, and a drag from star to star still holds" {
+  tab = start_game()
+  corners = [(-10, -10), (1410, -10), (1410, 850), (-10, 850), (-10, -10)]
+  trace_through(tab, corners.map(((x, y)) => Point { x, y }))
+  expect detail(tab) == "You followed 0 of its {sky_after([]).span} birds, which is too few."
+  expect lanterns(tab) == 2
+
+  wait(1s)
+  click_and_wait_for_moon(tab, "Try another at 20°")
+  birds = sky_after([false]).path().sorted_by(bird => bird.x)
+  drag: List<Point> = [route.weaver_home] + birds + [route.cowherd_home]
+  trace_through(tab, drag)
+  expect headline(tab) == holds
+}
+
 test "giving up twice in a hurry costs one lantern, and doesn't skip the answer" {
   tab = start_game()
   tab.double_click("I can’t find it")

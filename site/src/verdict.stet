@@ -17,10 +17,13 @@ pub type Outcome = found | too_few_birds | wandered
 
 pub data Verdict { outcome: Outcome, touched: Int, span: Int }
 
+// Thread that's off the river is free, so it mustn't earn anything either.
 pub fn touches(stitches: [Point], bird: Point) -> Bool {
-  claim result == any stitch in stitches { stitch.squared_distance(bird) <= 65 * 65 }
+  claim result == any stitch in stitches {
+    0 <= stitch.x <= 1400 and 0 <= stitch.y <= 840 and stitch.squared_distance(bird) <= 65 * 65
+  }
 
-  stitches.any(stitch => stitch.is_within(grasp, bird))
+  stitches.any(stitch => stitch.is_within(grasp, bird) and is_over_river(stitch))
 }
 
 // It's natural to start from a star, so the part of a thread that's outside the flock is free.
@@ -54,15 +57,17 @@ pub fn judge(stitches: [Point], path: [Point]) -> Verdict {
   Verdict { outcome, touched, span: path.size }
 }
 
-// Someone who passes through every bird, and never gets more than 60 from one, is never refused.
-// The middle of the longest step is 56 from its ends.
+// Someone who passes through every bird, and never gets more than 60 from one while over the river,
+// is never refused. The middle of the longest step is 56 from its ends.
 pub proof fn a_faithful_trace_wins(stitches: [Point], path: [Point]) {
   require every bird in path {
-    any stitch in stitches { stitch.squared_distance(bird) <= 12 * 12 }
+    any stitch in stitches {
+      is_over_river(stitch) and stitch.squared_distance(bird) <= 12 * 12
+    }
   }
 
   require every stitch in stitches {
-    any bird in path { stitch.squared_distance(bird) <= 60 * 60 }
+    not is_over_river(stitch) or any bird in path { stitch.squared_distance(bird) <= 60 * 60 }
   }
 
   claim judge(stitches, path).outcome == :found
@@ -76,6 +81,16 @@ pub proof fn a_distant_trace_loses(stitches: [Point], path: [Point]) {
   }
 
   claim judge(stitches, path).outcome != :found
+}
+
+// A thread that never enters the river touches no bird of any sky, however close it comes.
+pub proof fn a_lap_of_the_river_loses(stitches: [Point], sky: Sky) {
+  require every stitch in stitches {
+    stitch.x < 0 or stitch.x > 1400 or stitch.y < 0 or stitch.y > 840
+  }
+
+  claim judge(stitches, sky.path()).touched == 0
+  claim judge(stitches, sky.path()).outcome == :too_few_birds
 }
 
 // Touching every bird is no help to a scribble, with over a quarter of its length far from them.

@@ -4,6 +4,7 @@ import ./bends { each_bend }
 import ./bridge { Bend }
 import ./geometry { angle_between }
 import ./night { Night }
+import ./route
 import ./sky
 import ./thread { Thread }
 
@@ -35,6 +36,18 @@ expect judge_level([at(100, 400), at(800, 400), at(800, 700)]).outcome == :found
 expect judge_level([at(100, 400), at(800, 400), at(800, 800)]).outcome == :wandered
 expect judge_level([at(-20, 0), at(-20, 800), at(-20, 400), at(800, 400)]).outcome == :found
 
+// A stitch on the river's very edge touches a bird, and the next place out doesn't.
+test touches {
+  [at(0, 400)], at(5, 400)       => true
+  [at(-1, 400)], at(5, 400)      => false
+  [at(1400, 400)], at(1395, 400) => true
+  [at(1401, 400)], at(1395, 400) => false
+  [at(700, 0)], at(700, 60)      => true
+  [at(700, -1)], at(700, 60)     => false
+  [at(700, 840)], at(700, 780)   => true
+  [at(700, 841)], at(700, 780)   => false
+}
+
 // Going over the bridge again makes room for 24 stray stitches, at three a bird, and no more.
 fn judge_retraced(detour: Int) -> Verdict {
   judge_level([at(800, 400), at(100, 400), at(800, 400), at(800, 400 + detour)])
@@ -55,6 +68,23 @@ test "a shaky hand that follows the bridge finds it, from either end" {
     for bird in path { shaky.push(bird.moved(40.0, F64(rng.below(360)))) }
     expect judge(traced(shaky), path).outcome == :found
     expect judge(traced(shaky.reversed()), path).outcome == :found
+  }
+}
+
+test "a drag from one star, through every bird, to the other star is a find" {
+  for path in paths(each_bend(), 20) {
+    birds = if path[0].x < 700 { path } else { path.reversed() }
+    drag: List<Point> = [route.weaver_home] + birds + [route.cowherd_home]
+    found = Verdict { outcome: :found, touched: path.size, span: path.size }
+    expect judge(traced(drag), path) == found and judge(traced(drag.reversed()), path) == found
+  }
+}
+
+test "a lap just outside the river touches no bird, and is a miss" {
+  stitches = traced(lap.map(((x, y)) => at(x, y)))
+  for path in paths(each_bend(), 6) {
+    expect path.any(bird => stitches.any(stitch => stitch.is_within(grasp, bird)))
+    expect judge(stitches, path) == Verdict { outcome: :too_few_birds, touched: 0, span: path.size }
   }
 }
 
@@ -161,13 +191,13 @@ test "a shape that's tuned to a vigil's sharp bends wins at most one time in ten
   expect paths(each(65, 75), 500).count(path => judge(stitches, path).outcome == :found) <= 50
 }
 
-// A lap just outside the river is free, and touches the birds that are nearest to its edges.
+// A lap just outside the river is free, and comes within grasp of the birds nearest to its edges.
 const lap = [
   (-30, -3), (1600, -3), (1403, -200), (1403, -30), (1403, 1040), (1600, 843), (1430, 843),
   (-200, 843), (-3, 1040), (-3, 870), (-3, -30),
 ]
 
-// This is the best that a search has found to follow that lap. It was tuned on 4,096 other skies.
+// A search tuned this to follow that lap, on 4,096 other skies, while a lap still touched birds.
 const after_lap = [
   (-3, 119), (-30, 119), (-28, 653), (-19, 762), (-30, 839), (-30, 860), (97, 858), (-30, 851),
   (-26, 394), (136, 394), (227, 595), (286, 519), (289, 419), (504, 495), (576, 553), (633, 663),
@@ -177,12 +207,18 @@ const after_lap = [
   (1228, 577), (1218, 308),
 ]
 
-// This records a limit that README.md states. It isn't a rule to keep.
-test "the best blind guess that's known wins about 12 in 100 of the sharpest skies" {
+fn wins_of(guess: [(Int, Int)], dealt: [List<Point>]) -> Int {
+  stitches = traced(guess.map(((x, y)) => at(x, y)))
+  dealt.count(path => judge(stitches, path).outcome == :found)
+}
+
+// README.md's odds come from 8,000 skies at each bend, and these are the first of them.
+test "no blind guess that's known wins one in ten of the sharpest skies, and a lap adds nothing" {
   set_time_limit(10m)
-  stitches = traced((lap[..] + after_lap).map(((x, y)) => at(x, y)))
-  wins = paths(80, 1000).count(path => judge(stitches, path).outcome == :found)
-  expect 100 < wins <= 130
+  dealt = paths(80, 1000)
+  expect wins_of(lap[..] + after_lap, dealt) == 68 and wins_of(after_lap, dealt) == 68
+  expect 70 < wins_of(broad_guess, dealt) < 100
+  expect wins_of(guess_for_vigils, dealt) < 70 and wins_of(tuned_guess, dealt) < 70
 }
 
 data Chain { places: List<Point>, sharpest_turn: Int }
