@@ -38,13 +38,15 @@ pub fn Reading.is_possible(self) -> Bool {
 }
 
 // `finds` says of each sky so far whether its bridge was found.
-pub type Vigil { pub readonly number: NightNumber, pub readonly finds: List<Bool> = [] }
+pub type Vigil { pub readonly number: NightNumber, pub readonly finds: List<Bool> }
   claim @finds.size <= sky_count
+
+pub Vigil is Json
 
 pub fn Vigil.new(number: NightNumber) -> Vigil {
   claim result.number == number and result.finds.is_empty()
 
-  Vigil { number }
+  Vigil { number, finds: [] }
 }
 
 fn bend_after(finds: [Bool]) -> Bend {
@@ -66,6 +68,18 @@ pub fn Vigil.next_bend(self) -> Bend? {
 }
 
 pub fn Vigil.is_over(self) -> Bool { @next_bend() is none }
+
+// Whether this is `earlier`, with any number of further verdicts.
+pub fn Vigil.continues(self, earlier: Vigil) -> Bool {
+  claim result
+    == (@number == earlier.number
+      and @finds.size >= earlier.finds.size
+      and every i, is_found in earlier.finds { @finds[i] == is_found })
+
+  @number == earlier.number
+    and @finds.size >= earlier.finds.size
+    and @finds[..earlier.finds.size] == earlier.finds
+}
 
 pub fn Vigil.deal(self) -> Sky? {
   claim result?.bend == @next_bend()

@@ -1,0 +1,67 @@
+// What the browser remembers of the vigil that was begun last. A stored memory that breaks any rule
+// here can't be read, and so counts as empty.
+import json { Json }
+
+import ./night { NightNumber }
+import ./round { Pace }
+import ./vigil { Vigil, sky_count }
+
+// A number can be begun again and again from a link, so each beginning has an id of its own.
+pub data Bookmark { id: Text, vigil: Vigil, pace: Pace } where vigil.finds.size < sky_count
+
+pub type Memory { pub readonly bookmark: Bookmark? = none }
+
+pub Bookmark is Json
+pub Memory is Json
+
+pub fn Memory.new() -> Memory {
+  claim result.bookmark is none
+
+  Memory {}
+}
+
+pub fn Memory.of_new_vigil(id: Str, number: NightNumber, pace: Pace) -> Memory {
+  claim result.bookmark is some(kept)
+    and (kept.id, kept.vigil.number, kept.pace) == (id, number, pace)
+    and kept.vigil.finds.is_empty()
+
+  Memory { bookmark: Bookmark { id, vigil: Vigil(number), pace } }
+}
+
+// Catches up with a vigil that has just had a verdict.
+pub fn Memory.follow(edit self, id: Str, vigil: Vigil) {
+  // The remembered vigil is followed exactly, up to its sixteenth verdict, and no other vigil is.
+  claim match old @bookmark {
+    some(kept) if kept.id == id and vigil.continues(kept.vigil) => if vigil.finds.size == 16 {
+      @bookmark is none
+    } else {
+      @bookmark is some(now) and now.id == id and now.vigil == vigil and now.pace == kept.pace
+    }
+    else => identical(self, old self)
+  }
+
+  // Whatever a tab sends, no verdict that's remembered is changed, or lost before the vigil is
+  // over.
+  claim if old @bookmark is some(kept) and vigil.finds.size < 16 {
+    @bookmark is some(now)
+      and now.vigil.number == kept.vigil.number
+      and now.vigil.finds.size >= kept.vigil.finds.size
+      and every i, is_found in kept.vigil.finds { now.vigil.finds[i] == is_found }
+  }
+
+  kept = @bookmark else return
+  if kept.id != id or not vigil.continues(kept.vigil) { return }
+  @bookmark = if vigil.is_over() { none } else { Bookmark { ..kept, vigil } }
+}
+
+pub fn Memory.forget(edit self, id: Str) {
+  claim if old @bookmark?.id == id { @bookmark is none } else { identical(self, old self) }
+
+  if @bookmark?.id == id { @bookmark = none }
+}
+
+// A vigil is just its number and its verdicts, which decide its bends, its skies and its reading.
+// So one that's read back is the very vigil that was stored.
+pub proof fn a_memory_reads_back(memory: Memory) {
+  claim json.try_decode<Memory>(json.encode(memory)) == memory
+}

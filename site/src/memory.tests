@@ -1,0 +1,64 @@
+// F is a find, and M is a miss.
+fn played(verdicts: Str, number: NightNumber = 7) -> Vigil {
+  var vigil = Vigil(number)
+  for letter in verdicts.bytes { vigil.record(letter == 'F') }
+  vigil
+}
+
+fn memory_of(verdicts: Str) -> Memory {
+  var memory = Memory.of_new_vigil("first", 7, :glance)
+  memory.follow("first", played(verdicts))
+  memory
+}
+
+test "a vigil that's read back before every sky is the same as an unbroken one, and is then forgotten" {
+  verdicts = "FFFMMFMFFMMFMFMF"
+  var text = json.encode(Memory.of_new_vigil("first", 7, :glance))
+  for i, letter in verdicts.bytes {
+    var memory = json.decode<Memory>(text)
+    expect memory.bookmark == Bookmark { id: "first", vigil: played(verdicts[..i]), pace: :glance }
+    var vigil = copy (memory.bookmark?.vigil else panic("it's remembered"))
+    vigil.record(letter == 'F')
+    memory.follow("first", vigil)
+    text = json.encode(memory)
+  }
+
+  expect json.decode<Memory>(text).bookmark is none
+}
+
+test "another beginning leaves the remembered vigil alone, even with the same number" {
+  var memory = memory_of("MM")
+  memory.follow("second", played(each("M", "MMM", "M".repeat(16))))
+  memory.forget("second")
+  expect memory == memory_of("MM")
+  memory.forget("first")
+  expect memory.bookmark is none
+}
+
+test "a tab that's behind can't undo or change a verdict" {
+  var memory = memory_of("FM")
+  memory.follow("first", played(each("F", "FF", "MM", "FFM", "F".repeat(16))))
+  expect memory == memory_of("FM")
+}
+
+test "a vigil that's been forgotten isn't remembered again by its next verdict" {
+  var memory = Memory()
+  memory.follow("first", played("M"))
+  expect memory.bookmark is none
+}
+
+fn can_read(vigil: Str, pace: Str = "look") -> Bool {
+  text = "\{\"bookmark\":\{\"id\":\"first\",\"vigil\":{vigil},\"pace\":\"{pace}\"}}"
+  json.try_decode<Memory>(text)?.bookmark is not none
+}
+
+fn with_misses(count: Size) -> Text {
+  "\{\"number\":7,\"finds\":[{List.filled(count, "false").join(",")}]}"
+}
+
+expect can_read(with_misses(0)) and can_read(with_misses(15))
+expect not can_read(with_misses(16)) and not can_read(with_misses(17))
+expect not can_read(with_misses(1), pace: "stare")
+expect not can_read(`{"number":1000000,"finds":[]}`) and not can_read(`{"number":-1,"finds":[]}`)
+expect not can_read(`{"number":7}`) and not can_read(`{"number":7,"finds":null}`)
+expect not can_read(`{"number":7,"finds":[1]}`) and not can_read(`{"number":7,"finds":[null]}`)
