@@ -16,7 +16,7 @@ import ./vigil { Vigil }
 import ./vigil_dawn { VigilDawn }
 
 // No handler goes around the rules of the look, by starting a round afresh or painting for itself.
-claim never uses Round.new except [game.next_sky, Demo.new]
+claim never uses Round.new except [game.show_sky, Demo.new]
 claim never uses Magpie.paint except [Painter.paint]
 claim never uses Painter.paint except [sky_canvas.paint]
 

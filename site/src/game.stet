@@ -1,4 +1,6 @@
 // The state of the game, and everything that the player can do to it.
+import page
+
 import ./chimes
 import ./demo { Demo }
 import ./geometry { Point }
@@ -17,6 +19,9 @@ pub var screen = Screen.title(Demo(0))
 
 // The night or the vigil that's being played, or whose dawn it is. The title doesn't use it.
 pub var series = Series.night(Night(0))
+
+// The id that this tab's vigil was given when it began, which may have been before a reload.
+pub var vigil_id = ""
 
 // Whether the vigil that was last finished went into the history.
 pub var was_vigil_kept = false
@@ -64,21 +69,35 @@ fn take_number(linked: NightNumber?) -> NightNumber {
 
 pub fn begin_night() {
   @series = :night(Night(take_number(link.night_number())))
-  next_sky()
+  show_sky(@chosen_pace)
 }
 
 pub fn begin_vigil() {
-  @series = :vigil(Vigil(take_number(link.vigil_number())))
-  next_sky()
+  number = take_number(link.vigil_number())
+  @series = :vigil(Vigil(number))
+  @vigil_id = page.uuid()
+  saved.remember_vigil(@vigil_id, number, @chosen_pace)
+  show_sky(@chosen_pace)
 }
 
+pub fn go_on_with_vigil() {
+  bookmark = saved.bookmark else return
+  @series = :vigil(bookmark.vigil)
+  @vigil_id = bookmark.id
+  show_sky(bookmark.pace)
+}
+
+// A series keeps the pace that it began with, even if another tab changes the setting.
 pub fn next_sky() {
-  // A series keeps the pace that it began with, even if another tab changes the setting.
-  pace = if @screen is :playing(round) { round.pace } else { @chosen_pace }
+  if @screen is :playing(round) { show_sky(round.pace) }
+}
+
+fn show_sky(pace: Pace) {
   show(if @series.deal() is some(sky) { :playing(Round(sky, pace)) } else { :dawn(pace) })
 }
 
 pub fn leave_vigil() {
+  saved.forget_vigil(@vigil_id)
   link.forget()
   show(:title(Demo(0)))
 }
@@ -166,8 +185,9 @@ pub fn end_round() {
 
     match @series {
       :night(_) => if is_found { saved.record_find(round.pace, round.sky.bend) }
-      :vigil(vigil) => if vigil.is_over() {
-        @was_vigil_kept = saved.record_vigil(vigil, round.pace)
+      :vigil(vigil) => {
+        if vigil.is_over() { @was_vigil_kept = saved.record_vigil(vigil, round.pace) }
+        saved.follow_vigil(@vigil_id, vigil)
       }
     }
 

@@ -1,8 +1,8 @@
-import test_tabs { BrowserTab, css, wait }
+import test_tabs { BrowserTab, css }
 
 import ./player {
-  click_and_wait_for_moon, go_on, headline, open_game, play_night, play_vigil, sky_after,
-  trace_through, vigil_sky_after,
+  chosen, click_and_wait_for_moon, expect_look, go_on, headline, main_button, open_game, play_night,
+  play_vigil, progress, sky_after, trace_through, vigil_sky_after,
 }
 
 with test_tabs
@@ -14,18 +14,6 @@ fn open_with_saved(pace: Str, address: Str) -> BrowserTab {
   tab.click(pace)
   tab.visit(address)
   tab
-}
-
-fn chosen(tab: BrowserTab) -> List<Text> { tab.texts(css(`.paces [aria-pressed="true"]`)) }
-
-fn main_button(tab: BrowserTab) -> List<Text> { tab.texts(css(".primary")) }
-
-// Checks the length of a look whose sky has just been dealt.
-fn expect_look(tab: BrowserTab, length: Duration) {
-  wait(length + 800ms)
-  expect headline(tab) == "Trace the bridge from bank to bank."
-  wait(1s)
-  expect headline(tab) == "The moon has gone."
 }
 
 test "a vigil's link sets the main button and the look, but not the saved choice" {
@@ -40,7 +28,7 @@ test "a vigil's link sets the main button and the look, but not the saved choice
   go_on(tab)
   expect_look(tab, 3s)
   tab.visit("/")
-  expect chosen(tab) == ["Gaze 12 s"] and main_button(tab) == ["Begin"]
+  expect chosen(tab) == ["Gaze 12 s"] and main_button(tab) == ["Go on with your vigil"]
 }
 
 test "a vigil's dawn shares the look that was played, and what's begun next forgets the link" {
@@ -57,7 +45,9 @@ test "a vigil's dawn shares the look that was played, and what's begun next forg
   trace_through(tab, vigil_sky_after("").path())
   expect headline(tab) == "The bridge was here." and tab.address() == "/"
   tab.reload()
-  expect chosen(tab) == ["Look 6 s"] and main_button(tab) == ["Begin"]
+  expect chosen(tab) == ["Look 6 s"] and main_button(tab) == ["Go on with your vigil"]
+  tab.click("Go on with your vigil")
+  expect progress(tab) == "25° 2 of 16"
 }
 
 test "any look can be picked over a link's, and is then saved" {

@@ -94,6 +94,18 @@ pub fn play_night(tab: BrowserTab, finds: [Bool]) {
   }
 }
 
+pub fn chosen(tab: BrowserTab) -> List<Text> { tab.texts(css(`.paces [aria-pressed="true"]`)) }
+
+pub fn main_button(tab: BrowserTab) -> List<Text> { tab.texts(css(".primary")) }
+
+// Checks the length of a look whose sky has just been dealt.
+pub fn expect_look(tab: BrowserTab, length: Duration) {
+  wait(length + 800ms)
+  expect headline(tab) == "Trace the bridge from bank to bank."
+  wait(1s)
+  expect headline(tab) == "The moon has gone."
+}
+
 // The sky of vigil 7 that follows these verdicts, where F is a find and M is a miss.
 pub fn vigil_sky_after(verdicts: Str) -> Sky {
   var vigil = Vigil(7)
@@ -108,13 +120,18 @@ pub fn play_vigil(tab: BrowserTab, verdicts: Str) -> List<Text> {
   // Sixteen skies take a while to paint, so they get as few frames as keep the clock true.
   tab.set_frame_rate(4)
   tab.click("Keep a vigil")
+  play_on(tab, "", verdicts)
+}
+
+// The same, from the sky that's just been dealt after the `earlier` verdicts.
+pub fn play_on(tab: BrowserTab, earlier: Str, verdicts: Str) -> List<Text> {
   var bars = List<Text>()
   for i, letter in verdicts.bytes {
     if i > 0 { go_on(tab) }
     wait(1500ms)
     bars.push(progress(tab))
     if letter == 'F' {
-      trace_through(tab, vigil_sky_after(verdicts[..i]).path())
+      trace_through(tab, vigil_sky_after("{earlier}{verdicts[..i]}").path())
     } else {
       tab.click("I can’t find it")
     }

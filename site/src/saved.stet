@@ -6,6 +6,8 @@ import time
 
 import ./bridge { Bend }
 import ./history { Entry, History }
+import ./memory { Memory }
+import ./night { NightNumber }
 import ./round { Pace }
 import ./vigil { Vigil }
 
@@ -19,9 +21,11 @@ Bests is Json
 live settings = storage.slot("magpie-bridge.settings", Settings {})
 live bests = storage.slot("magpie-bridge.bests", Bests {})
 live history = storage.slot("magpie-bridge.history", History())
+live memory = storage.slot("magpie-bridge.vigil", Memory())
 
 pub live pace = @settings.value.pace
 pub live is_muted = @settings.value.is_muted
+pub live bookmark = @memory.value.bookmark
 
 pub fn choose_pace(chosen: Pace) { @settings.change(it => it.pace = chosen) }
 
@@ -32,6 +36,14 @@ pub fn best_at(played: Pace) -> Int? { @bests.value.bends.get(played.name) }
 pub fn record_find(played: Pace, bend: Bend) {
   @bests.change(it => it.bends[played.name] = max(bend, it.bends.get(played.name) else 0))
 }
+
+pub fn remember_vigil(id: Str, number: NightNumber, played: Pace) {
+  @memory.set(Memory.of_new_vigil(id, number, played))
+}
+
+pub fn follow_vigil(id: Str, vigil: Vigil) { @memory.change(it => it.follow(id, vigil)) }
+
+pub fn forget_vigil(id: Str) { @memory.change(it => it.forget(id)) }
 
 pub fn history_at(played: Pace) -> List<Entry> { @history.value.at(played) }
 

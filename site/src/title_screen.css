@@ -23,6 +23,9 @@ h1 {
 .controls { margin-top: -0.4rem; }
 .invitation .buttons button { min-width: 8.5rem; min-height: 3rem; font-size: 1.1rem; }
 
+.invitation .go-on { flex-basis: 100%; align-items: center; justify-content: center; margin-bottom: 0.2rem; }
+#played { margin: 0; color: var(--mist); font-size: 0.85rem; white-space: nowrap; }
+
 .paces {
   display: flex;
   align-items: center;

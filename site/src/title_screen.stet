@@ -4,6 +4,8 @@ import icons { Icon }
 import ./game
 import ./link
 import ./round { Pace }
+import ./saved
+import ./vigil { sky_count }
 
 pub view Story() {
   <header class="story">
@@ -16,20 +18,44 @@ pub view Story() {
   </header>
 }
 
+type WayIn = night | vigil | go_on
+
+// A link to the remembered vigil's own number is what a reload in the middle of it leaves.
+fn main_way_in(night: Int?, vigil: Int?, remembered: Int?) -> WayIn {
+  if remembered is not none and night is none and (vigil is none or vigil == remembered) {
+    return :go_on
+  }
+
+  if vigil is none { :night } else { :vigil }
+}
+
 pub view Invitation() {
-  live is_vigil_main = link.vigil_number() is not none
+  live main = main_way_in(link.night_number(), link.vigil_number(), saved.bookmark?.vigil.number)
 
   <footer class="invitation">
+    if saved.bookmark is some(bookmark) {
+      <div class="buttons go-on">
+        <button
+          class.primary={@main == :go_on}
+          autofocus={@main == :go_on}
+          aria-describedby="played"
+          on.click={game.go_on_with_vigil()}
+        >
+          "Go on with your vigil"
+        </button>
+        <p id="played">"{bookmark.vigil.finds.size} of {sky_count} played"</p>
+      </div>
+    }
     <PacePicker/>
     <div class="buttons">
       <button
-        class.primary={not @is_vigil_main}
-        autofocus={not @is_vigil_main}
+        class.primary={@main == :night}
+        autofocus={@main == :night}
         on.click={game.begin_night()}
       >
         "Begin"
       </button>
-      <VigilButton class.primary={@is_vigil_main} autofocus={@is_vigil_main}/>
+      <VigilButton class.primary={@main == :vigil} autofocus={@main == :vigil}/>
     </div>
     <VigilNote/>
     <p class="controls">

@@ -1,0 +1,238 @@
+// These interrupt a vigil, and go on with it from the title.
+import json
+import test_tabs { BrowserTab, css, wait }
+
+import ./history { History }
+import ./player {
+  chosen, click_and_wait_for_moon, expect_look, go_on, headline, main_button, open_game, play_night,
+  play_on, play_vigil, progress, trace_through, vigil_sky_after,
+}
+
+with test_tabs
+
+const key = "magpie-bridge.vigil"
+const offer = "Go on with your vigil"
+
+fn open_phone(link: Str = "/") -> BrowserTab { open_game(320, 568, link: link) }
+
+// What the title says of the remembered vigil, which is nothing if it offers none.
+fn offered(tab: BrowserTab) -> Text {
+  expect tab.is_visible("Begin") and tab.is_visible(offer) == tab.is_visible(css("#played"))
+  tab.texts(css("#played")).join("")
+}
+
+// Vigil 7 with a 3-second look, as this version of the page stores it.
+fn stored_vigil(verdicts: Str) -> Text {
+  finds = json.encode(verdicts.bytes.map(letter => letter == 'F'))
+  "\{\"bookmark\":\{\"id\":\"a\",\"vigil\":\{\"number\":7,\"finds\":{finds}},\"pace\":\"glance\"}}"
+}
+
+fn open_remembering(verdicts: Str, link: Str = "/") -> BrowserTab {
+  tab = open_phone(link: link)
+  tab.store(:local, key, stored_vigil(verdicts))
+  tab.reload()
+  tab
+}
+
+fn kept_numbers(tab: BrowserTab) -> List<Int> {
+  history = json.decode<History>(tab.stored(:local, "magpie-bridge.history") else return [])
+  (history.at(:glance) + history.at(:look) + history.at(:gaze)).map(entry => Int(entry.number))
+}
+
+test "a vigil that's reloaded at its fifth verdict ends as an unbroken one does" {
+  set_time_limit(10m)
+  tab = open_phone(link: "/?vigil=7&look=3")
+  _ = play_vigil(tab, "FFFMM")
+  tab.reload()
+  expect offered(tab) == "5 of 16 played" and main_button(tab) == [offer] and tab.is_focused(offer)
+  tab.click(offer)
+  expect_look(tab, 3s)
+  bars = play_on(tab, "FFFMM", "FMFFMMFMFMF")
+  bends = [50, 55, 50, 55, 60, 55, 50, 55, 50, 55, 50]
+  expect bars == List.filled_by(11, i => "{bends[i]}° {i + 6} of 16")
+
+  go_on(tab)
+  expect tab.texts(css("h1")) == ["Your eye stops at about 54°"]
+  expect tab.texts(css("#summary")) == ["You found 9 of 16 bridges, with a 3-second look."]
+  expect tab.texts(css(".history li b")) == ["about 54°"] and kept_numbers(tab) == [7]
+  tab.click("Share these skies")
+  expect tab.copied()?.ends_with("/?vigil=7&look=3") == true
+}
+
+test "a vigil outlasts its tab, and keeps its own look whichever is chosen" {
+  set_time_limit(120s)
+  first = open_phone()
+  first.click("Gaze 12 s")
+  _ = play_vigil(first, "MM")
+  first.close()
+
+  tab = open_phone()
+  tab.click("Glance 3 s")
+  tab.click(offer)
+  expect progress(tab) == "20° 3 of 16"
+  expect_look(tab, 12s)
+  tab.click("I can’t find it")
+  go_on(tab)
+  expect_look(tab, 12s)
+  tab.reload()
+  expect chosen(tab) == ["Glance 3 s"] and offered(tab) == "3 of 16 played"
+}
+
+test "a vigil is remembered as it begins, and a reload before a verdict deals the same sky" {
+  set_time_limit(120s)
+  tab = open_phone(link: "/?vigil=7")
+  tab.click("Keep a vigil")
+  for time in [0s, 2s, 8s] {
+    wait(time)
+    tab.reload()
+    expect offered(tab) == "0 of 16 played"
+    tab.click(offer)
+  }
+
+  wait(2s)
+  trace_through(tab, vigil_sky_after("").path())
+  expect headline(tab) == "The bridge holds, and the stars meet." and progress(tab) == "30° 1 of 16"
+}
+
+test "a night leaves the remembered vigil alone, and another vigil replaces it" {
+  set_time_limit(5m)
+  tab = open_remembering("FFFMM", link: "/?night=7")
+  expect main_button(tab) == ["Begin"] and offered(tab) == "5 of 16 played"
+  click_and_wait_for_moon(tab, "Begin")
+  play_night(tab, [true, false, false, false])
+  expect tab.is_visible("Another night") and tab.stored(:local, key) == stored_vigil("FFFMM")
+  tab.visit("/")
+  expect offered(tab) == "5 of 16 played"
+
+  tab.visit("/?vigil=8")
+  expect main_button(tab) == ["Keep a vigil"] and offered(tab) == "5 of 16 played"
+  _ = play_vigil(tab, "M")
+  tab.reload()
+  expect offered(tab) == "1 of 16 played"
+  tab.click(offer)
+  expect progress(tab) == "25° 2 of 16"
+}
+
+test "going on is the main button, unless there's a link to a night or to another vigil" {
+  set_time_limit(120s)
+  tab = open_remembering("F")
+  for (link, button) in [
+    ("", offer), ("?look=12", offer), ("?vigil=7&look=12", offer), ("?vigil=1000000", offer),
+    ("?night=magpie", offer), ("?night=7", "Begin"), ("?vigil=8", "Keep a vigil"),
+    ("?night=7&vigil=7", "Keep a vigil"),
+  ] {
+    tab.visit("/{link}")
+    expect main_button(tab) == [button] and tab.is_focused(button)
+    expect offered(tab) == "1 of 16 played"
+  }
+}
+
+test "a link changes nothing in the vigil that's gone on with" {
+  tab = open_remembering("FFFMM", link: "/?vigil=8&look=12")
+  tab.click(offer)
+  expect_look(tab, 3s)
+  expect play_on(tab, "FFFMM", "F") == ["50° 6 of 16"]
+  expect tab.stored(:local, key) == stored_vigil("FFFMMF")
+}
+
+test "keeping a vigil begins afresh, even on the remembered one's link" {
+  tab = open_remembering("FFFMM", link: "/?vigil=7&look=3")
+  expect play_vigil(tab, "M") == ["30° 1 of 16"]
+  tab.reload()
+  expect offered(tab) == "1 of 16 played"
+}
+
+test "a night isn't remembered" {
+  tab = open_phone()
+  click_and_wait_for_moon(tab, "Begin")
+  tab.click("I can’t find it")
+  go_on(tab)
+  tab.reload()
+  expect offered(tab) == "" and main_button(tab) == ["Begin"]
+}
+
+test "leaving forgets a vigil, even one that was gone on with" {
+  set_time_limit(120s)
+  tab = open_phone()
+  _ = play_vigil(tab, "MM")
+  if each(false, true) {
+    tab.reload()
+    tab.click(offer)
+  } else {
+    go_on(tab)
+  }
+
+  expect play_on(tab, "MM", "M") == ["20° 3 of 16"]
+  tab.click("Leave")
+  expect offered(tab) == "" and main_button(tab) == ["Begin"]
+  tab.reload()
+  expect offered(tab) == "" and main_button(tab) == ["Begin"]
+}
+
+test "a reload at the sixteenth verdict finds the vigil forgotten, and in the history once" {
+  set_time_limit(5m)
+  tab = open_phone()
+  _ = play_vigil(tab, "M".repeat(16))
+  tab.reload()
+  expect offered(tab) == "" and main_button(tab) == ["Begin"] and kept_numbers(tab).size == 1
+}
+
+test "finishing or leaving an earlier vigil in its own tab leaves the later one remembered" {
+  set_time_limit(10m)
+  (later, is_finished) = each((8, true), (7, true), (7, false))
+  first = open_phone(link: "/?vigil=7")
+  _ = play_vigil(first, "M")
+  second = open_phone(link: "/?vigil={later}")
+  _ = play_vigil(second, "MM")
+  second.hide()
+  if is_finished {
+    go_on(first)
+    _ = play_on(first, "M", "M".repeat(15))
+    expect kept_numbers(first) == [7]
+  } else {
+    first.click("Leave")
+    expect offered(first) == "2 of 16 played"
+  }
+
+  third = open_phone()
+  expect offered(third) == "2 of 16 played"
+  expect third.stored(:local, key)?.contains("\"number\":{later},") == true
+  third.click(offer)
+  expect progress(third) == "20° 3 of 16"
+}
+
+test "a remembered vigil that's garbled or impossible counts as none, and harms nothing else" {
+  set_time_limit(120s)
+  bests = `{"bends":{"look":60}}`
+  history = `{"entries":[{"number":1,"pace":"look","reading":{"degrees":54,"wording":"about"},"date":"2020-01-01"}]}`
+  tab = open_phone()
+  tab.store(:local, "magpie-bridge.bests", bests)
+  tab.store(:local, "magpie-bridge.history", history)
+  bad: Text = each(stored_vigil("FM")[..40], stored_vigil("M".repeat(each(16, 17))))
+  tab.store(:local, key, bad)
+  tab.reload()
+  expect offered(tab) == "" and main_button(tab) == ["Begin"]
+
+  _ = play_vigil(tab, "M")
+  tab.reload()
+  expect offered(tab) == "1 of 16 played" and kept_numbers(tab) == [1]
+  expect tab.stored(:local, "magpie-bridge.bests") == bests
+  expect tab.stored(:local, "magpie-bridge.history") == history
+}
+
+test "the title still fits a small phone, either way up" {
+  (width, height) = each((320, 568), (800, 360))
+  tab = open_remembering("M".repeat(15), link: each("/", "/?night=7"))
+  tab.resize(width, height)
+  boxes = [
+    "h1", "#stage", ".go-on button", "#played", ".paces", ".paces + .buttons", "#about-vigil",
+  ].map(part => tab.bounding_box(css(part)))
+  expect boxes[1].height >= 120.0 and not tab.overflows_horizontally(css("html"))
+  for i, box in boxes {
+    expect box.x >= 0.0 and box.x + box.width <= F64(width)
+    expect box.y >= 0.0 and box.y + box.height <= F64(height)
+    for other in boxes[..i] {
+      expect other.y + other.height <= box.y or other.x + other.width <= box.x
+    }
+  }
+}
