@@ -47,6 +47,20 @@ pub live can_leave = @screen is :playing(round)
   and @series is :vigil(vigil)
   and not vigil.is_over()
 
+// Whether another tab has gone on with this tab's vigil, and given a verdict that this one lacks.
+live is_overtaken = @screen is :playing(_)
+  and @series is :vigil(vigil)
+  and saved.bookmark is some(bookmark)
+  and bookmark.id == @vigil_id
+  and not vigil.continues(bookmark.vigil)
+
+// Playing on would give a sky a second verdict, which a reload would lose.
+task give_way {
+  run while @is_overtaken
+
+  show(:title(Demo(0)))
+}
+
 // The finger or mouse that's tracing. Any other is ignored until this one is lifted.
 var pointer: Press? = none
 

@@ -201,6 +201,39 @@ test "finishing or leaving an earlier vigil in its own tab leaves the later one 
   expect progress(third) == "20° 3 of 16"
 }
 
+test "two tabs can take turns at one vigil, which has each verdict once and is kept once" {
+  set_time_limit(10m)
+  tabs = [open_remembering("FFFMMFMFFMMF"), open_phone()]
+  for tab in tabs { tab.click(offer) }
+  for i, bar in ["55° 13 of 16", "50° 14 of 16", "55° 15 of 16"] {
+    (ahead, behind) = (tabs[i % 2], tabs[1 - i % 2])
+    expect play_on(ahead, "FFFMMFMFFMMFMFM"[..12 + i], "MFM"[i..i + 1]) == [bar]
+    wait(100ms)
+    expect progress(ahead) == bar and offered(behind) == "{13 + i} of 16 played"
+    behind.click(offer)
+  }
+
+  // Both are now given the last sky, and the first to answer it is the one that's kept.
+  go_on(tabs[0])
+  _ = play_on(tabs[0], "FFFMMFMFFMMFMFM", "F")
+  _ = play_on(tabs[1], "FFFMMFMFFMMFMFM", "M")
+  go_on(tabs[1])
+  expect tabs[1].texts(css(".history li b")) == ["about 54°"] and kept_numbers(tabs[1]) == [7]
+  expect tabs[1].is_visible("You’ve seen these skies before, so this reading isn’t kept.")
+  expect offered(open_phone()) == ""
+}
+
+test "a night isn't disturbed when the vigil that this tab left behind is played in another" {
+  tab = open_remembering("M")
+  tab.click(offer)
+  tab.store(:local, key, stored_vigil("MF"))
+  wait(100ms)
+  click_and_wait_for_moon(tab, "Begin")
+  tab.store(:local, key, stored_vigil("MFF"))
+  wait(100ms)
+  expect headline(tab) == "Trace the bridge from bank to bank."
+}
+
 test "a remembered vigil that's garbled or impossible counts as none, and harms nothing else" {
   set_time_limit(120s)
   bests = `{"bends":{"look":60}}`
