@@ -253,6 +253,20 @@ test "a remembered vigil that's garbled or impossible counts as none, and harms 
   expect tab.stored(:local, "magpie-bridge.history") == history
 }
 
+test "a vigil that can't be saved says so, covers no button, and is saved whole once there's room" {
+  set_time_limit(120s)
+  tab = open_phone(link: "/?vigil=7")
+  tab.set_storage_full(true)
+  expect play_vigil(tab, "FM") == ["30° 1 of 16 not saved", "40° 2 of 16 not saved"]
+  expect not tab.is_visible("Dismiss")
+  tab.set_storage_full(false)
+  go_on(tab)
+  _ = play_on(tab, "FM", "M")
+  expect progress(tab) == "35° 3 of 16"
+  tab.reload()
+  expect offered(tab) == "3 of 16 played"
+}
+
 test "the title still fits a small phone, either way up" {
   (width, height) = each((320, 568), (800, 360))
   tab = open_remembering("M".repeat(15), link: each("/", "/?night=7"))

@@ -23,6 +23,7 @@
 
 .progress { display: flex; align-items: center; gap: 0.5rem; margin: 0; color: var(--mist); font-size: 0.85rem; white-space: nowrap; }
 .progress b { padding: 0.15rem 0.5rem; border: 1px solid; border-radius: 1rem; color: white; font-weight: 600; }
+.progress small { display: block; color: #ffb199; line-height: 1; }
 
 .moon { width: 2.6rem; height: 2.6rem; overflow: visible; }
 .moon circle { fill: #161b48; stroke: #565fa8; stroke-width: 0.4; }

@@ -46,7 +46,13 @@ view Progress(vigil: Vigil, round: Round) {
   // A sky keeps its place in the count while its verdict is shown.
   live place = vigil.finds.size + if round.stage is :ended(_) { 0 } else { 1 }
 
-  <p class="progress"><b>"{round.sky.bend}°"</b>" "<span>"{@place} of {sky_count}"</span></p>
+  <p class="progress">
+    <b>"{round.sky.bend}°"</b>" "
+    <span>
+      "{@place} of {sky_count}"
+      if saved.is_vigil_unsaved { " " <small role="alert">"not saved"</small> }
+    </span>
+  </p>
 }
 
 view Lanterns(lit: Int) {

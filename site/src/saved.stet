@@ -21,11 +21,15 @@ Bests is Json
 live settings = storage.slot("magpie-bridge.settings", Settings {})
 live bests = storage.slot("magpie-bridge.bests", Bests {})
 live history = storage.slot("magpie-bridge.history", History())
-live memory = storage.slot("magpie-bridge.vigil", Memory())
+
+// The usual notice of a failed save would cover the buttons under every sky, so the bar tells of
+// it.
+live memory = storage.slot("magpie-bridge.vigil", Memory(), shows_notice: false)
 
 pub live pace = @settings.value.pace
 pub live is_muted = @settings.value.is_muted
 pub live bookmark = @memory.value.bookmark
+pub live is_vigil_unsaved = @memory.has_failed
 
 pub fn choose_pace(chosen: Pace) { @settings.change(it => it.pace = chosen) }
 
