@@ -44,6 +44,17 @@ claim before saved.record_vigil(_, pace) {
   any Round.end(ended) returned some(_) { pace == ended.pace }
 }
 
+// Only beginning a vigil replaces the remembered one, and only its verdicts or Leave change it.
+claim never uses saved.remember_vigil except [game.begin_vigil]
+claim never uses game.begin_vigil except [title_screen.VigilButton]
+claim never uses saved.forget_vigil except [game.leave_vigil]
+claim never uses game.leave_vigil except [StatusBar]
+claim before saved.forget_vigil(id) { id == game.vigil_id }
+
+claim before saved.follow_vigil(id, vigil) {
+  id == game.vigil_id and game.series is :vigil(played) and played == vigil
+}
+
 // A best is saved only for a bridge that was found, at that round's own pace and bend.
 claim before saved.record_find(pace, bend) {
   any Round.end(ended) returned some(given) {

@@ -42,6 +42,11 @@ tested claim if @screen is :playing(round) {
   }
 }
 
+// A reload at any moment would find all of the remembered vigil's verdicts, and its pace.
+tested claim if (@screen, @series, saved.bookmark) is (:playing(round), :vigil(vigil), some(kept)) {
+  kept.id != @vigil_id or (kept.vigil.continues(vigil) and kept.pace == round.pace)
+}
+
 pub live can_leave = @screen is :playing(round)
   and round.stage is :ended(_)
   and @series is :vigil(vigil)
@@ -199,12 +204,12 @@ pub fn end_round() {
 
     match @series {
       :night(_) => if is_found { saved.record_find(round.pace, round.sky.bend) }
-      :vigil(vigil) => {
-        if vigil.is_over() { @was_vigil_kept = saved.record_vigil(vigil, round.pace) }
-        saved.follow_vigil(@vigil_id, vigil)
+      :vigil(vigil) => if vigil.is_over() {
+        @was_vigil_kept = saved.record_vigil(vigil, round.pace)
       }
     }
 
+    if @series is :vigil(vigil) { saved.follow_vigil(@vigil_id, vigil) }
     if is_found { chimes.play_find() } else { chimes.play_miss() }
   }
 }
