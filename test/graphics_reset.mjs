@@ -22,10 +22,11 @@ function watchCanvases() {
   };
 }
 
-async function resetGraphics(tab) {
+async function resetGraphics(tab, whileLost) {
   await tab.run(() => (losses = 0));
   await tab.browser("Browser.crashGpuProcess");
   await until("the graphics are lost", () => tab.run(() => losses > 0));
+  await whileLost?.(tab);
   await until("the graphics are back", () => tab.run(() => !isAnyLost()));
 }
 
@@ -67,11 +68,80 @@ async function playTwoSkies(tab, interrupt) {
   return { moonlit, dark, threaded: await picture(tab) };
 }
 
-await withTab(gpu, async (tab) => {
-  await tab.runOnEveryPage(watchCanvases);
+async function testTwoSkies(tab) {
   const expected = await playTwoSkies(tab, () => {});
   assert.notDeepEqual(expected.moonlit, expected.dark);
   assert.notDeepEqual(expected.threaded, expected.dark);
   const seen = await playTwoSkies(tab, resetGraphics);
   for (const name in expected) assertSame(seen[name], expected[name], `the ${name} sky`);
-});
+}
+
+// What can happen while the graphics are away. None lets any of the game's time pass.
+const meanwhile = {
+  "no frames, as in a hidden tab": () => {},
+  "frames": async (tab) => {
+    for (let i = 0; i < 3; i++) await tab.run(() => passFrame(0));
+  },
+  "resizing": async (tab) => {
+    for (const width of [800, 900]) {
+      await tab.resize(width, 620);
+      await tab.run(() => passFrame(0));
+    }
+  },
+};
+
+// Each screen follows from the one before.
+const screens = {
+  "the title": open,
+  "the wait": (tab) => tab.click("Keep a vigil").then(() => tab.pass(500)),
+  "the look": (tab) => tab.pass(2000),
+  "a thread in the dark": (tab) => tab.tapAt(200, 300).then(() => tab.pass(2000)),
+  "a verdict": (tab) => tab.click("Cross here").then(() => tab.pass(1500)),
+};
+
+// Whenever the reset comes, the first frame after it has the same picture and words as the last.
+async function testEveryScreen(tab) {
+  for (const [screen, reach] of Object.entries(screens)) {
+    await reach(tab);
+    const [expected, words] = [await picture(tab), await tab.texts("main")];
+    for (const [happening, whileLost] of Object.entries(meanwhile)) {
+      await resetGraphics(tab, whileLost);
+      await tab.run(() => passFrame(0));
+      assertSame(await picture(tab), expected, `${screen}, after a reset with ${happening}`);
+      assert.deepEqual(await tab.texts("main"), words);
+    }
+  }
+}
+
+// A browser may keep one canvas off the GPU. Then that one hears nothing when the others are lost.
+async function testUnheardReset(tab) {
+  await tab.runOnEveryPage(() => {
+    const getContext = HTMLCanvasElement.prototype.getContext;
+    HTMLCanvasElement.prototype.getContext = function (kind) {
+      return getContext.call(this, kind, { willReadFrequently: this.isConnected });
+    };
+  });
+
+  await testTwoSkies(tab);
+}
+
+// However the backdrop comes to be blank, nothing of an earlier frame shows through it.
+async function testBlankBackdrop(tab) {
+  await tab.runOnEveryPage(() => (CanvasRenderingContext2D.prototype.drawImage = () => {}));
+  await open(tab);
+  await tab.click("Keep a vigil");
+  await tab.pass(500);
+  const empty = await picture(tab);
+  await tab.pass(4500);
+  assertSame(await picture(tab), empty, "the dark after a look with no backdrop");
+}
+
+for (const test of [testTwoSkies, testEveryScreen, testUnheardReset, testBlankBackdrop]) {
+  await withTab(gpu, async (tab) => {
+    await tab.runOnEveryPage(watchCanvases);
+    await test(tab);
+  }).catch((error) => {
+    console.error(`${test.name} failed:`, error.message);
+    process.exitCode = 1;
+  });
+}
