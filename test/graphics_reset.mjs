@@ -39,9 +39,9 @@ function assertSame(seen, expected, what) {
 }
 
 // With less motion nothing twinkles, so two pictures can be compared.
-async function open(tab) {
+async function open(tab, width = 900, height = 620) {
   await tab.setMedia({ "prefers-reduced-motion": "reduce" });
-  await tab.resize(900, 620);
+  await tab.resize(width, height);
   await tab.visit("/?vigil=7&look=3");
 }
 
@@ -83,19 +83,19 @@ const meanwhile = {
     for (let i = 0; i < 3; i++) await tab.run(() => passFrame(0));
   },
   "resizing": async (tab) => {
-    for (const width of [800, 900]) {
-      await tab.resize(width, 620);
+    for (const width of [400, 480]) {
+      await tab.resize(width, 400);
       await tab.run(() => passFrame(0));
     }
   },
 };
 
-// Each screen follows from the one before.
+// Each screen follows from the one before. A small window is quicker to paint.
 const screens = {
-  "the title": open,
+  "the title": (tab) => open(tab, 480, 400),
   "the wait": (tab) => tab.click("Keep a vigil").then(() => tab.pass(500)),
   "the look": (tab) => tab.pass(2000),
-  "a thread in the dark": (tab) => tab.tapAt(200, 300).then(() => tab.pass(2000)),
+  "a thread in the dark": (tab) => tab.tapAt(200, 150).then(() => tab.pass(2000)),
   "a verdict": (tab) => tab.click("Cross here").then(() => tab.pass(1500)),
 };
 
@@ -136,12 +136,9 @@ async function testBlankBackdrop(tab) {
   assertSame(await picture(tab), empty, "the dark after a look with no backdrop");
 }
 
-for (const test of [testTwoSkies, testEveryScreen, testUnheardReset, testBlankBackdrop]) {
-  await withTab(gpu, async (tab) => {
-    await tab.runOnEveryPage(watchCanvases);
-    await test(tab);
-  }).catch((error) => {
+await Promise.all([testTwoSkies, testEveryScreen, testUnheardReset, testBlankBackdrop].map((test) =>
+  withTab(gpu, (tab) => tab.runOnEveryPage(watchCanvases).then(() => test(tab))).catch((error) => {
     console.error(`${test.name} failed:`, error.message);
     process.exitCode = 1;
-  });
-}
+  })
+));

@@ -76,7 +76,7 @@ fn animate(canvas: HTMLCanvasElement) {
     game.advance(u16((now - last_frame).to_int_clamped(0, longest_frame)), is_calm)
     last_frame = now
     surface = measure(canvas)
-    if surface != painter.surface { painter = Painter(pen, surface) }
+    if not painter.is_ready_for(surface) { painter = Painter(pen, surface) }
     paint(painter, if is_calm { none } else { now / 1000.0 })
   }
 }

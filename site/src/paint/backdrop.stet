@@ -1,5 +1,5 @@
-// The night and the river of stars. They're painted once for each size of window, and are the same
-// behind every sky, so they say nothing about its bridge.
+// The night and the river of stars. They're painted ahead of the frames that use them, and are the
+// same behind every sky, so they say nothing about its bridge.
 import browser
 import random { Rng }
 
@@ -32,15 +32,27 @@ const mist_colors = [
   Color { red: 190, green: 228, blue: 246 },
 ]
 
+// A finished layer's pen is left at this width, which isn't the default.
+const finished_mark = 7.0
+
 pub type Backdrop { night: HTMLCanvasElement, moonlight: HTMLCanvasElement }
 
 pub fn Backdrop.new(surface: Surface) -> Backdrop {
   Backdrop { night: layer(surface, paint_night), moonlight: layer(surface, paint_moonlight) }
 }
 
+// A reset of the browser's graphics blanks a layer, and puts its pen back to the defaults. That's
+// surer than an event, since the canvas in view hears none if only a layer was on the GPU.
+pub fn Backdrop.is_lost(self) -> Bool {
+  [@night, @moonlight].any(
+    canvas => canvas.get_context("2d") is some(pen) and pen.line_width != finished_mark
+  )
+}
+
 // `light` goes from 0, when the moon is hidden, to 1.
 pub fn Backdrop.paint(self, pen: Pen, light: F64) {
   pen.reset_transform()
+  pen.clear_rect(0, 0, pen.canvas.width, pen.canvas.height)
   pen.draw_image(@night, 0, 0)
   pen.global_alpha = light
   pen.draw_image(@moonlight, 0, 0)
@@ -50,7 +62,11 @@ pub fn Backdrop.paint(self, pen: Pen, light: F64) {
 fn layer(surface: Surface, paint: fn(Pen, Surface)) -> HTMLCanvasElement {
   canvas = document.create_element("canvas")
   surface.size(canvas)
-  if canvas.get_context("2d") is some(pen) { paint(pen, surface) }
+  if canvas.get_context("2d") is some(pen) {
+    paint(pen, surface)
+    pen.line_width = finished_mark
+  }
+
   canvas
 }
 

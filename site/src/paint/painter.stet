@@ -12,11 +12,16 @@ import ./lovers
 import ./magpie { Magpie, Pose }
 import ./revealed { paint_bridge_light, paint_revealed_birds }
 
-pub type Painter { pen: Pen, pub readonly surface: Surface, backdrop: Backdrop, magpie: Magpie }
+pub type Painter { pen: Pen, surface: Surface, backdrop: Backdrop, magpie: Magpie }
 
 pub fn Painter.new(pen: Pen, surface: Surface) -> Painter {
   surface.size(pen.canvas)
   Painter { pen, surface, backdrop: Backdrop(surface), magpie: Magpie() }
+}
+
+// Whether this painter will do for the next frame, or a new one is needed.
+pub fn Painter.is_ready_for(self, surface: Surface) -> Bool {
+  @surface == surface and not @backdrop.is_lost()
 }
 
 // `clock` counts seconds, to move wings and make stars twinkle. It's none for someone who has asked
