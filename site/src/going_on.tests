@@ -10,31 +10,31 @@ import ./player {
 
 with test_tabs
 
-const key = "magpie-bridge.vigil"
-const offer = "Go on with your vigil"
+pub const key = "magpie-bridge.vigil"
+pub const offer = "Go on with your vigil"
 
-fn open_phone(link: Str = "/") -> BrowserTab { open_game(320, 568, link: link) }
+pub fn open_phone(link: Str = "/") -> BrowserTab { open_game(320, 568, link: link) }
 
 // What the title says of the remembered vigil, which is nothing if it offers none.
-fn offered(tab: BrowserTab) -> Text {
+pub fn offered(tab: BrowserTab) -> Text {
   expect tab.is_visible("Begin") and tab.is_visible(offer) == tab.is_visible(css("#played"))
   tab.texts(css("#played")).join("")
 }
 
 // Vigil 7 with a 3-second look, as this version of the page stores it.
-fn stored_vigil(verdicts: Str) -> Text {
+pub fn stored_vigil(verdicts: Str) -> Text {
   finds = json.encode(verdicts.bytes.map(letter => letter == 'F'))
   "\{\"bookmark\":\{\"id\":\"a\",\"vigil\":\{\"number\":7,\"finds\":{finds}},\"pace\":\"glance\"}}"
 }
 
-fn open_remembering(verdicts: Str, link: Str = "/") -> BrowserTab {
+pub fn open_remembering(verdicts: Str, link: Str = "/") -> BrowserTab {
   tab = open_phone(link: link)
   tab.store(:local, key, stored_vigil(verdicts))
   tab.reload()
   tab
 }
 
-fn kept_numbers(tab: BrowserTab) -> List<Int> {
+pub fn kept_numbers(tab: BrowserTab) -> List<Int> {
   history = json.decode<History>(tab.stored(:local, "magpie-bridge.history") else return [])
   (history.at(:glance) + history.at(:look) + history.at(:gaze)).map(entry => Int(entry.number))
 }

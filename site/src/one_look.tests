@@ -1,0 +1,102 @@
+// However a vigil is gone on with, each of its skies has one look.
+import test_tabs { BrowserTab, css, wait }
+
+import ./going_on { kept_numbers, offer, offered, open_phone, open_remembering }
+import ./player {
+  colors_at, detail, expect_look, go_on, headline, play_on, progress, trace_through,
+  vigil_sky_after,
+}
+
+with test_tabs
+
+const moonlit = "Trace the bridge from bank to bank."
+const gone = "The moon has gone."
+const spent = "You’ve had your look at this sky."
+
+// Watches for longer than the wait for the moon, to see that no bird and no moonlight shows.
+fn expect_no_look(tab: BrowserTab, verdicts: Str) {
+  birds = vigil_sky_after(verdicts).birds[..8].map(bird => bird.at)
+  wait(250ms)
+  empty_sky = colors_at(tab, birds)
+  expect empty_sky.all(color => color.b >= 50) and empty_sky.count(color => color.g > 140) <= 1
+  for _ in 0..4 {
+    expect (headline(tab), detail(tab)) == (gone, spent) and colors_at(tab, birds) == empty_sky
+    wait(500ms)
+  }
+}
+
+test "after its look a sky comes back only in the dark, where it can still be found" {
+  set_time_limit(120s)
+  tab = open_phone(link: "/?vigil=7&look=3")
+  tab.click("Keep a vigil")
+  expect_look(tab, 3s)
+  expect detail(tab) == "Finish from memory. There’s no hurry now."
+  for _ in 0..2 {
+    tab.reload()
+    expect offered(tab) == "0 of 16 played"
+    tab.click(offer)
+    expect progress(tab) == "30° 1 of 16"
+    expect_no_look(tab, "")
+  }
+
+  trace_through(tab, vigil_sky_after("").path())
+  expect headline(tab) == "The bridge holds, and the stars meet."
+  go_on(tab)
+  expect progress(tab) == "40° 2 of 16"
+  expect_look(tab, 3s)
+}
+
+test "a reload before the moon keeps the whole look, and one during the look loses the rest" {
+  set_time_limit(120s)
+  first = open_phone(link: "/?vigil=7&look=12")
+  first.click("Keep a vigil")
+  wait(800ms)
+  expect headline(first) == "The magpies are gathering…"
+  first.reload()
+  first.click(offer)
+  expect_look(first, 12s)
+  first.click("I can’t find it")
+  first.reload()
+  first.click(offer)
+  wait(3200ms)
+  expect (progress(first), headline(first)) == ("25° 2 of 16", moonlit)
+  first.close()
+
+  tab = open_phone()
+  tab.click(offer)
+  expect progress(tab) == "25° 2 of 16"
+  expect_no_look(tab, "M")
+}
+
+test "a tab that was waiting for the moon gets no look once another tab has had it" {
+  set_time_limit(120s)
+  first = open_phone(link: "/?vigil=7&look=3")
+  first.click("Keep a vigil")
+  wait(600ms)
+  first.hide()
+  second = open_phone()
+  second.click(offer)
+  expect_look(second, 3s)
+  first.show()
+  expect_no_look(first, "")
+  first.click("I can’t find it")
+  wait(100ms)
+  expect offered(second) == "1 of 16 played"
+}
+
+test "a vigil that was remembered before looks were keeps its next look, and ends as it would have" {
+  set_time_limit(10m)
+  tab = open_remembering("FFFMM")
+  tab.click(offer)
+  expect progress(tab) == "50° 6 of 16"
+  expect_look(tab, 3s)
+  tab.reload()
+  tab.click(offer)
+  expect_no_look(tab, "FFFMM")
+  tab.set_frame_rate(4)
+  _ = play_on(tab, "FFFMM", "FMFFMMFMFMF")
+  go_on(tab)
+  expect tab.texts(css("h1")) == ["Your eye stops at about 54°"]
+  expect tab.texts(css("#summary")) == ["You found 9 of 16 bridges, with a 3-second look."]
+  expect tab.texts(css(".history li b")) == ["about 54°"] and kept_numbers(tab) == [7]
+}
