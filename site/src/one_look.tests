@@ -1,4 +1,5 @@
 // However a vigil is gone on with, each of its skies has one look.
+import random
 import test_tabs { BrowserTab, css, wait }
 
 import ./going_on { kept_numbers, offer, offered, open_phone, open_remembering }
@@ -99,4 +100,60 @@ test "a vigil that was remembered before looks were keeps its next look, and end
   expect tab.texts(css("h1")) == ["Your eye stops at about 54°"]
   expect tab.texts(css("#summary")) == ["You found 9 of 16 bridges, with a 3-second look."]
   expect tab.texts(css(".history li b")) == ["about 54°"] and kept_numbers(tab) == [7]
+}
+
+// A tab, and which loading of a page it has. No two loadings have the same number.
+data Seat { tab: BrowserTab, loading: Int, is_hidden: Bool = false }
+
+// Notes where each sky has been moonlit, by its bar. Returns whether this one had its look
+// elsewhere.
+fn watch(seat: Seat, edit looks: Map<Text, Int>) -> Bool {
+  if seat.is_hidden { return false }
+  (sky, words) = (progress(seat.tab), headline(seat.tab))
+
+  // No sky has a second look.
+  if words == moonlit {
+    expect looks.get_or_insert(sky, seat.loading) == seat.loading
+  }
+
+  // No sky is dark before it's had one.
+  if words != gone { return false }
+  expect looks.has(sky) and (detail(seat.tab) == spent) == (looks.get(sky) != seat.loading)
+  looks.get(sky) != seat.loading
+}
+
+test "whatever two tabs do, a sky is moonlit in just one loading of the page before it's dark" {
+  set_time_limit(5m)
+  var rng = random.new(each(1, 2, 3))
+  var seats = [
+    Seat { tab: open_remembering(""), loading: -1 },
+    Seat { tab: open_phone(), loading: -2 },
+  ]
+  var looks = Map<Text, Int>(), frames_refused = 0
+  for step in 0..50 {
+    edit seat = seats[rng.below(2)]
+    if seat.is_hidden {
+      seat.tab.show()
+      seat.is_hidden = false
+    } else if seat.tab.is_visible(css(".primary")) {
+      seat.tab.click(css(".primary"))
+    } else if rng.chance(0.3) {
+      seat.tab.reload()
+      seat.loading = step
+    } else if rng.chance(0.4) {
+      seat.tab.hide()
+      seat.is_hidden = true
+    } else if rng.chance(0.6) and seat.tab.is_visible("I can’t find it") {
+      seat.tab.click("I can’t find it")
+    }
+
+    for _ in 0..rng.between(1, 6) {
+      wait(200ms)
+      for watched in seats {
+        if watch(watched, edit looks) { frames_refused += 1 }
+      }
+    }
+  }
+
+  expect looks.size >= 3 and frames_refused >= 10
 }
