@@ -20,6 +20,25 @@ claim never uses Round.new except [game.show_sky, Demo.new]
 claim never uses Magpie.paint except [Painter.paint]
 claim never uses Painter.paint except [sky_canvas.paint]
 
+// A vigil's moon comes out only if the browser's memory has just given that very sky its look.
+claim never uses Round.advance except [game.advance_round, Demo.new, Demo.advance]
+
+claim before game.advance_round(time) {
+  game.series is :night(_)
+    or game.is_moon_due(milliseconds: time) returned false
+    or saved.take_look returned true
+    or game.skip_look called
+}
+
+claim before saved.take_look(id, vigil) {
+  id == game.vigil_id and game.series is :vigil(played) and played == vigil
+}
+
+// A look is taken only when its moon is due, and no handler skips one.
+claim before saved.take_look(_, _) { game.is_moon_due returned true }
+claim never uses Round.skip_look except [game.skip_look]
+claim never uses game.skip_look except [game.advance, game.go_dark]
+
 // A round is ended only by its button, by a key, or by letting go of a press that wasn't a tap.
 claim never uses Round.end except [game.end_round, Demo.advance]
 claim never uses game.end_round except [Prompt, game.end_if_threaded, game.end_if_across]
@@ -44,7 +63,8 @@ claim before saved.record_vigil(_, pace) {
   any Round.end(ended) returned some(_) { pace == ended.pace }
 }
 
-// Only beginning a vigil replaces the remembered one, and only its verdicts or Leave change it.
+// Only beginning a vigil replaces the remembered one, and only its looks, its verdicts or Leave
+// change it.
 claim never uses saved.remember_vigil except [game.begin_vigil]
 claim never uses game.begin_vigil except [title_screen.VigilButton]
 claim never uses saved.forget_vigil except [game.leave_vigil]

@@ -5,6 +5,7 @@ import ./chimes
 import ./demo { Demo }
 import ./geometry { Point }
 import ./link
+import ./memory { Bookmark }
 import ./needle { first_place, moved }
 import ./night { Night, NightNumber }
 import ./press { Press }
@@ -64,6 +65,27 @@ task give_way {
   run while @is_overtaken
 
   show(:title(Demo(0)))
+}
+
+// The last that was heard of this tab's vigil. A look that another tab took stays taken, even if
+// the vigil is then finished, left or replaced.
+var last_bookmark: Bookmark? = none
+
+task keep_last_bookmark {
+  restart on saved.bookmark, @vigil_id
+
+  if saved.bookmark?.id == @vigil_id { @last_bookmark = saved.bookmark }
+}
+
+live is_waiting_in_vain = @screen is :playing(round)
+  and round.stage == :waiting
+  and @series is :vigil(vigil)
+  and @last_bookmark?.refuses_look(@vigil_id, vigil) == true
+
+task go_dark {
+  run while @is_waiting_in_vain
+
+  skip_look()
 }
 
 // The finger or mouse that's tracing. Any other is ignored until this one is lifted.
@@ -134,6 +156,22 @@ pub fn advance(milliseconds: u16, is_calm: Bool) {
     if is_calm { demo.hold_still() } else { demo.advance(milliseconds) }
   }
 
+  if is_moon_due(milliseconds) and @series is :vigil(vigil) {
+    if not saved.take_look(@vigil_id, vigil) { skip_look() }
+  }
+
+  advance_round(milliseconds)
+}
+
+fn is_moon_due(milliseconds: u16) -> Bool {
+  @screen is :playing(round) and round.is_moon_due(milliseconds)
+}
+
+fn skip_look() {
+  if edit @screen is :playing(round) { round.skip_look() }
+}
+
+fn advance_round(milliseconds: u16) {
   if edit @screen is :playing(round) { round.advance(milliseconds) }
 }
 
@@ -141,7 +179,7 @@ pub fn press(id: Int, at: Point) {
   if (@pointer?.id else id) != id { return }
   @pointer = Press(id, at)
   @needle = none
-  if edit @screen is :playing(round) { round.begin_stroke(at) }
+  if edit @screen is :playing(round) and not round.is_settling() { round.begin_stroke(at) }
 }
 
 pub fn drag(id: Int, to: Point) {

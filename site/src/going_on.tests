@@ -21,10 +21,11 @@ pub fn offered(tab: BrowserTab) -> Text {
   tab.texts(css("#played")).join("")
 }
 
-// Vigil 7 with a 3-second look, as this version of the page stores it.
-pub fn stored_vigil(verdicts: Str) -> Text {
+// Vigil 7 with a 3-second look, as the page stores it. Earlier versions said nothing of the look.
+pub fn stored_vigil(verdicts: Str, has_had_look: Bool? = none) -> Text {
+  look = if has_had_look is some(has) { ",\"has_had_look\":{has}" } else { "" }
   finds = json.encode(verdicts.bytes.map(letter => letter == 'F'))
-  "\{\"bookmark\":\{\"id\":\"a\",\"vigil\":\{\"number\":7,\"finds\":{finds}},\"pace\":\"glance\"}}"
+  "\{\"bookmark\":\{\"id\":\"a\",\"vigil\":\{\"number\":7,\"finds\":{finds}},\"pace\":\"glance\"{look}}}"
 }
 
 pub fn open_remembering(verdicts: Str, link: Str = "/") -> BrowserTab {
@@ -132,7 +133,7 @@ test "a link changes nothing in the vigil that's gone on with" {
   tab.click(offer)
   expect_look(tab, 3s)
   expect play_on(tab, "FFFMM", "F") == ["50° 6 of 16"]
-  expect tab.stored(:local, key) == stored_vigil("FFFMMF")
+  expect tab.stored(:local, key) == stored_vigil("FFFMMF", has_had_look: false)
 }
 
 test "keeping a vigil begins afresh, even on the remembered one's link" {

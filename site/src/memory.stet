@@ -7,12 +7,19 @@ import ./round { Pace }
 import ./vigil { Vigil, sky_count }
 
 // A number can be begun again and again from a link, so each beginning has an id of its own.
-pub data Bookmark { id: Text, vigil: Vigil, pace: Pace } where vigil.finds.size < sky_count
+// `has_had_look` says whether the moon has come out, in any tab, on the sky after the last verdict.
+pub data Bookmark { id: Text, vigil: Vigil, pace: Pace, has_had_look: Bool = false }
+  where vigil.finds.size < sky_count
 
 pub type Memory { pub readonly bookmark: Bookmark? = none }
 
 pub Bookmark is Json
 pub Memory is Json
+
+// Whether it's too late for a look at `vigil`'s next sky, which has had its look or its verdict.
+pub fn Bookmark.refuses_look(self, id: Str, vigil: Vigil) -> Bool {
+  @id == id and (not vigil.continues(@vigil) or (@has_had_look and vigil == @vigil))
+}
 
 pub fn Memory.new() -> Memory {
   claim result.bookmark is none
@@ -24,6 +31,7 @@ pub fn Memory.of_new_vigil(id: Str, number: NightNumber, pace: Pace) -> Memory {
   claim result.bookmark is some(kept)
     and (kept.id, kept.vigil.number, kept.pace) == (id, number, pace)
     and kept.vigil.finds.is_empty()
+    and not kept.has_had_look
 
   Memory { bookmark: Bookmark { id, vigil: Vigil(number), pace } }
 }
@@ -49,9 +57,38 @@ pub fn Memory.follow(edit self, id: Str, vigil: Vigil) {
       and every i, is_found in kept.vigil.finds { now.vigil.finds[i] == is_found }
   }
 
+  // Only a further verdict brings a new look, and it always does.
+  claim if (old @bookmark, @bookmark) is (some(kept), some(now)) {
+    now.has_had_look == (kept.has_had_look and now.vigil == kept.vigil)
+  }
+
   kept = @bookmark else return
-  if kept.id != id or not vigil.continues(kept.vigil) { return }
-  @bookmark = if vigil.is_over() { none } else { Bookmark { ..kept, vigil } }
+  if kept.id != id or not vigil.continues(kept.vigil) or vigil == kept.vigil { return }
+  @bookmark = if vigil.is_over() { none } else { Bookmark { ..kept, vigil, has_had_look: false } }
+}
+
+// Returns whether the moon may come out on `vigil`'s next sky, and if so, notes that it has.
+pub fn Memory.take_look(edit self, id: Str, vigil: Vigil) -> Bool {
+  // A vigil that isn't remembered always has its look, and takes none from the one that is.
+  claim if old @bookmark?.id != id { result and identical(self, old self) }
+
+  // The remembered vigil's next sky has its look just if it hasn't had it yet.
+  claim if old @bookmark is some(kept) and (kept.id, kept.vigil) == (id, vigil) {
+    result == not kept.has_had_look
+  }
+
+  // A look that's refused changes nothing, and one that's given is noted for that very sky.
+  claim if not result { identical(self, old self) }
+  claim if result and old @bookmark is some(kept) and kept.id == id and vigil.finds.size < 16 {
+    vigil.continues(kept.vigil) and @bookmark == Bookmark { ..kept, vigil, has_had_look: true }
+  }
+
+  if @bookmark?.refuses_look(id, vigil) == true { return false }
+
+  // This tab may have verdicts that couldn't be stored.
+  @follow(id, vigil)
+  if edit @bookmark is some(kept) and kept.id == id { kept.has_had_look = true }
+  true
 }
 
 pub fn Memory.forget(edit self, id: Str) {

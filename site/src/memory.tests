@@ -62,3 +62,25 @@ expect not can_read(with_misses(1), pace: "stare")
 expect not can_read(`{"number":1000000,"finds":[]}`) and not can_read(`{"number":-1,"finds":[]}`)
 expect not can_read(`{"number":7}`) and not can_read(`{"number":7,"finds":null}`)
 expect not can_read(`{"number":7,"finds":[1]}`) and not can_read(`{"number":7,"finds":[null]}`)
+
+test "each sky's look can be taken once, and a repeated verdict doesn't give it back" {
+  var memory = memory_of("F")
+  expect memory.take_look("first", played("F"))
+  memory.follow("first", played("F"))
+  expect not memory.take_look("first", played("F"))
+  memory.follow("first", played("FM"))
+  expect memory.take_look("first", played("FM"))
+}
+
+test "a tab that's behind gets no look, and takes none from the next sky" {
+  var memory = memory_of("FM")
+  expect not memory.take_look("first", played(each("", "F", "FF")))
+  expect memory == memory_of("FM")
+}
+
+test "a look brings with it the verdicts that couldn't be stored" {
+  var memory = memory_of("F")
+  expect memory.take_look("first", played("F")) and memory.take_look("first", played("FMM"))
+  expect memory.bookmark
+    == Bookmark { id: "first", vigil: played("FMM"), pace: :glance, has_had_look: true }
+}

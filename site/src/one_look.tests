@@ -1,11 +1,11 @@
 // However a vigil is gone on with, each of its skies has one look.
 import random
-import test_tabs { BrowserTab, css, wait }
+import test_tabs { BrowserTab, becomes_true, css, wait }
 
-import ./going_on { kept_numbers, offer, offered, open_phone, open_remembering }
+import ./going_on { kept_numbers, key, offer, offered, open_phone, open_remembering, stored_vigil }
 import ./player {
-  colors_at, detail, expect_look, go_on, headline, play_on, progress, trace_through,
-  vigil_sky_after,
+  canvas, colors_at, detail, expect_look, go_on, headline, open_game, play_on, progress,
+  trace_through, vigil_sky_after,
 }
 
 with test_tabs
@@ -102,28 +102,102 @@ test "a vigil that was remembered before looks were keeps its next look, and end
   expect tab.texts(css(".history li b")) == ["about 54°"] and kept_numbers(tab) == [7]
 }
 
+test "a tab that missed the news is still refused when its moon is due" {
+  tab = open_remembering("F")
+  tab.click(offer)
+  tab.store(:local, key, stored_vigil("F", has_had_look: true), is_heard: false)
+  expect not becomes_true(2s, () => headline(tab) == moonlit)
+  expect_no_look(tab, "F")
+}
+
+test "a look that another tab took stays taken when the vigil is then finished or replaced" {
+  set_time_limit(120s)
+  is_finished = each(true, false)
+  first = open_remembering("M".repeat(14))
+  first.click(offer)
+  _ = play_on(first, "M".repeat(14), "M")
+  second = open_phone()
+  second.click(offer)
+  expect_look(second, 3s)
+  if is_finished {
+    second.click("I can’t find it")
+  } else {
+    second.reload()
+    second.click("Keep a vigil")
+  }
+
+  go_on(first)
+  expect_no_look(first, "M".repeat(15))
+}
+
+test "a vigil that's no longer remembered has its looks, and takes none from the one that is" {
+  set_time_limit(120s)
+  first = open_phone(link: "/?vigil=7&look=3")
+  first.click("Keep a vigil")
+  second = open_phone(link: "/?vigil=7&look=3")
+  second.click("Keep a vigil")
+  second.hide()
+  expect_look(first, 3s)
+  second.show()
+  expect_look(second, 3s)
+
+  // Beginning afresh brings a new look at the very same sky.
+  second.reload()
+  second.click("Keep a vigil")
+  expect_look(second, 3s)
+}
+
+test "a look that can't be stored is still given, and so is another after a reload" {
+  set_time_limit(120s)
+  tab = open_remembering("F")
+  tab.set_storage_full(true)
+  for _ in 0..2 {
+    tab.click(offer)
+    expect_look(tab, 3s)
+    expect progress(tab) == "40° 2 of 16 not saved"
+    tab.reload()
+  }
+}
+
+test "a double click that leads to a dark sky lays no thread, and can't give up" {
+  tab = open_game(link: "/")
+  tab.store(:local, key, stored_vigil("F", has_had_look: true))
+  tab.double_click(offer)
+  wait(700ms)
+  expect detail(tab) == spent and tab.count(css(".prompt button")) == 0
+  wait(500ms)
+  expect tab.is_visible("I can’t find it") and tab.is_focused(canvas())
+}
+
 // A tab, and which loading of a page it has. No two loadings have the same number.
 data Seat { tab: BrowserTab, loading: Int, is_hidden: Bool = false }
 
-// Notes where each sky has been moonlit, by its bar. Returns whether this one had its look
-// elsewhere.
-fn watch(seat: Seat, edit looks: Map<Text, Int>) -> Bool {
-  if seat.is_hidden { return false }
-  (sky, words) = (progress(seat.tab), headline(seat.tab))
+// Notes where each sky is moonlit, by its bar. Returns how many tabs have been refused a look.
+fn watch(seats: [Seat], edit looks: Map<Text, Int>) -> Int {
+  var sights = List<(Int, List<Text>)>()
+  for seat in seats.filter(seat => not seat.is_hidden) {
+    sights.push((seat.loading, seat.tab.texts(css(".progress, .prompt strong, .prompt span"))))
+  }
 
   // No sky has a second look.
-  if words == moonlit {
-    expect looks.get_or_insert(sky, seat.loading) == seat.loading
+  for (loading, texts) in sights {
+    [sky, words, _] = texts else continue
+    if words == moonlit { expect looks.get_or_insert(sky, loading) == loading }
   }
 
   // No sky is dark before it's had one.
-  if words != gone { return false }
-  expect looks.has(sky) and (detail(seat.tab) == spent) == (looks.get(sky) != seat.loading)
-  looks.get(sky) != seat.loading
+  for (loading, texts) in sights {
+    [sky, words, line] = texts else continue
+    if words == gone {
+      expect looks.has(sky) and (line == spent) == (looks.get(sky) != loading)
+    }
+  }
+
+  sights.count(((_, texts)) => texts.has(spent))
 }
 
 test "whatever two tabs do, a sky is moonlit in just one loading of the page before it's dark" {
-  set_time_limit(5m)
+  set_time_limit(10m)
   var rng = random.new(each(1, 2, 3))
   var seats = [
     Seat { tab: open_remembering(""), loading: -1 },
@@ -149,9 +223,7 @@ test "whatever two tabs do, a sky is moonlit in just one loading of the page bef
 
     for _ in 0..rng.between(1, 6) {
       wait(200ms)
-      for watched in seats {
-        if watch(watched, edit looks) { frames_refused += 1 }
-      }
+      frames_refused += watch(seats, edit looks)
     }
   }
 

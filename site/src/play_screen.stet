@@ -9,9 +9,6 @@ import ./series { Series }
 import ./verdict { Verdict }
 import ./vigil { Vigil, sky_count }
 
-// The next button takes the place of the last one, so it waits until a double click is over.
-const pause_after_verdict = 900
-
 pub view StatusBar(series: Series, round: Round) {
   <header class="status-bar">
     match series {
@@ -89,9 +86,9 @@ pub view Prompt(series: Series, round: Round) {
   <footer class="prompt">
     <p role="status"><strong>{@words.0}</strong>" "<span>{@words.1}</span></p>
     <div class="buttons">
-      if round.can_trace() {
+      if round.can_trace() and not round.is_settling() {
         <TracingButtons has_thread={not round.thread.is_empty()}/>
-      } else if round.stage is :ended(_) and round.stage_time >= pause_after_verdict {
+      } else if round.stage is :ended(_) and not round.is_settling() {
         <OnwardButtons bend={round.sky.bend} next_bend={series.next_bend()}/>
       }
     </div>
@@ -132,6 +129,7 @@ fn words_for(series: Series, round: Round) -> (Text, Text) {
     :moonlit | :dark if round.thread.reaches_across() =>
       ("Your thread reaches both banks.", "Press Cross here, carry on, or start over.")
     :moonlit => ("Trace the bridge from bank to bank.", "Its birds line up head to tail.")
+    :dark if round.was_look_skipped => ("The moon has gone.", "You’ve had your look at this sky.")
     :dark => ("The moon has gone.", "Finish from memory. There’s no hurry now.")
     :ended(verdict) => words_for_verdict(series, verdict, round.thread.is_empty())
   }

@@ -7,6 +7,7 @@ import ./thread { Thread }
 import ./verdict { Verdict, judge }
 
 pub const wait_for_moon = 1200
+const time_to_settle = 900
 
 pub table Pace | label: Str | seconds: Int {
   glance       | "Glance"   | 3
@@ -27,6 +28,7 @@ pub type Round {
   pub readonly thread: Thread = Thread(),
   pub readonly stage: Stage = :waiting,
   pub readonly stage_time: Int = 0,
+  pub readonly was_look_skipped: Bool = false,
   pub readonly ended_in_moonlight: Bool = false,
 }
   claim @stage_time >= 0
@@ -45,7 +47,7 @@ pub type Round {
     if old @stage is :ended(_) { @thread == old @thread }
   }
   // Nor does tracing cut the look short, or give a verdict.
-  claim every method except [advance, end] { @stage == old @stage }
+  claim every method except [advance, skip_look, end] { @stage == old @stage }
 
 spec fn order(stage: Stage) -> Int {
   match stage {
@@ -70,6 +72,7 @@ pub fn Round.advance(edit self, time: u16) {
 
   // The look isn't skipped, and all of its time is counted, until its seconds are up.
   claim if old @stage == :waiting { @stage == :waiting or (@stage, @stage_time) == (:moonlit, 0) }
+  claim if old @stage == :waiting { (@stage == :moonlit) == old @is_moon_due(time) }
   claim if @stage == old @stage { @stage_time == old @stage_time + time }
   claim if old @stage == :moonlit {
     (@stage == :dark) == (old @stage_time + time >= 1000 * @pace.seconds)
@@ -83,7 +86,25 @@ pub fn Round.advance(edit self, time: u16) {
   }
 }
 
+// Whether the moon comes out if this much more time passes.
+pub fn Round.is_moon_due(self, time: u16) -> Bool {
+  @stage == :waiting and @stage_time + time >= wait_for_moon
+}
+
+// Goes straight to the dark, for a sky that has had its look elsewhere.
+pub fn Round.skip_look(edit self) {
+  claim if old @stage == :waiting { @stage == :dark } else { identical(self, old self) }
+
+  if @stage == :waiting { (@stage, @stage_time, @was_look_skipped) = (:dark, 0, true) }
+}
+
 pub fn Round.can_trace(self) -> Bool { @stage is :moonlit | :dark }
+
+// A verdict, or a sky with no look, comes straight from a press. Until a double click is over, its
+// second half mustn't land on whatever has taken that button's place.
+pub fn Round.is_settling(self) -> Bool {
+  (@stage is :ended(_) or @was_look_skipped) and @stage_time < time_to_settle
+}
 
 // How much of the look is left, from 1 down to 0.
 pub fn Round.look_left(self) -> F64 {

@@ -47,6 +47,9 @@ pub fn remember_vigil(id: Str, number: NightNumber, played: Pace) {
 
 pub fn follow_vigil(id: Str, vigil: Vigil) { @memory.change(it => it.follow(id, vigil)) }
 
+// This goes by what's stored now, even if this tab hasn't heard of the latest change.
+pub fn take_look(id: Str, vigil: Vigil) -> Bool { @memory.change(it => it.take_look(id, vigil)) }
+
 pub fn forget_vigil(id: Str) { @memory.change(it => it.forget(id)) }
 
 pub fn history_at(played: Pace) -> List<Entry> { @history.value.at(played) }
