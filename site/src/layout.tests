@@ -43,7 +43,7 @@ test "on a phone that's on its side, a tapped bridge can be crossed without scro
 // The smallest window, both sides of each size where the layout changes, and some at random.
 fn sizes() -> List<(Int, Int)> {
   var found = List<(Int, Int)>(), rng = random.new(1)
-  for width in [320, 352, 353, 639, 640, 641, 896, 897] {
+  for width in [320, 352, 353, 639, 640, 641, 767, 768, 896, 897] {
     for height in [280, 480, 481] { found.push((width, height)) }
   }
 

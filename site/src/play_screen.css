@@ -51,7 +51,9 @@
 
 /* Its height is fixed, so that the sky never shifts under a finger when the words change. */
 .prompt { display: flex; align-items: center; justify-content: space-between; gap: 1rem; height: 5.5rem; }
-.prompt p { display: grid; margin: 0; line-height: 1.3; }
+
+/* Words that don't fit spill up over the sky, and never push the buttons down. */
+.prompt p { display: grid; align-content: end; min-height: 0; max-height: 100%; margin: 0; line-height: 1.3; }
 .prompt strong { font: 1.4rem var(--font-heading); }
 .prompt span { color: var(--mist); }
 .finish { min-width: 9.5rem; }
@@ -60,7 +62,7 @@
   .bends li:not([aria-current]) { display: none; }
 }
 
-@media (max-width: 40rem) {
+@media (width < 40rem) {
   .status-bar { height: 3rem; }
 
   .prompt {
@@ -68,7 +70,7 @@
     justify-content: start;
     gap: 0.4rem;
     height: 6.6rem;
-    padding-top: 0.25rem;
+    padding-block: 0.25rem;
     text-align: center;
   }
 
@@ -81,4 +83,8 @@
   .moon { width: 2rem; height: 2rem; }
   .prompt { height: 3.4rem; }
   .prompt strong { font-size: 1.1rem; }
+}
+
+@media (max-height: 30rem) and (40rem <= width < 48rem) {
+  .prompt span { font-size: 0.85rem; line-height: 1.1; }
 }

@@ -1,4 +1,5 @@
-.story { padding-block: clamp(0.75rem, 3.5vh, 2rem) 1.25rem; text-align: center; }
+/* Where there's no room for both, the story scrolls and the buttons stay. */
+.story { padding-block: clamp(0.75rem, 3.5vh, 2rem) 1.25rem; overflow-y: auto; text-align: center; }
 
 h1 {
   margin: 0;
