@@ -73,7 +73,36 @@ async function testNight(tab) {
   await assertStandsOut(tab, `[aria-label="Unmute"] svg`);
 }
 
-await Promise.all(["light", "dark"].flatMap((scheme) => [testNight].map((test) =>
+// A theme recolors words and backgrounds, but neither the canvas nor a drawing's own colors. So
+// wherever the two meet, something can be lost. These are the marks that tell the player anything.
+async function testEveryScreen(tab) {
+  const check = async (...selectors) => {
+    for (const selector of selectors) await assertStandsOut(tab, selector);
+  };
+
+  await tab.visit("/?night=7&look=3");
+  await check("h1", "button", ".paces svg");
+  await tab.click("Begin");
+  await tab.pass(2000);
+  await check(".bends li", ".moon path", ".lantern.lit", ".sound svg", ".prompt p > *", "button:enabled");
+
+  await tab.resize(390, 1400);
+  await tab.visit("/?vigil=7&look=3");
+  await tab.click("Keep a vigil");
+  await giveUp(tab);
+  await check(".progress > *", ".sound svg", ".prompt p > *", "button");
+  await tab.run(() => {
+    const vigil = { number: 7, finds: [true, ...Array(14).fill(false)] };
+    localStorage["magpie-bridge.vigil"] = JSON.stringify({ bookmark: { id: "a", vigil, pace: "glance" } });
+  });
+  await tab.visit("/");
+  await tab.click("Go on with your vigil");
+  await giveUp(tab);
+  await tab.click("See the dawn");
+  await check("h1", "button", ".chart text", ".star", ".ring", "figcaption span");
+}
+
+await Promise.all(["light", "dark"].flatMap((scheme) => [testNight, testEveryScreen].map((test) =>
   withTab([], async (tab) => {
     await tab.resize(900, 620);
     await tab.setMedia({ "forced-colors": "active", "prefers-color-scheme": scheme });
