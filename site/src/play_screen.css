@@ -34,6 +34,9 @@
 .leave { min-height: 2.2rem; margin-right: -0.7rem; padding-inline: 0.8rem; color: var(--mist); font-size: 0.85rem; }
 .lanterns { display: flex; gap: 0.6rem; }
 
+/* A high-contrast theme doesn't recolor the canvas, so what's drawn straight on it keeps its colors. */
+.sound, .lantern { forced-color-adjust: none; }
+
 .lantern {
   width: 1.15rem;
   height: 1.45rem;

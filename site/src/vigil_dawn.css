@@ -50,3 +50,8 @@ time { color: var(--mist); font-size: 0.8rem; }
 @media (max-width: 30rem) {
   .chart :is(.star, .ring) { scale: 0.8; }
 }
+
+/* A high-contrast theme doesn't recolor the chart's marks, so they keep the night behind them. */
+@media (forced-colors: active) {
+  figure { forced-color-adjust: none; background: var(--night); }
+}
