@@ -9,12 +9,14 @@ function allowCopying(tab, isAllowed) {
   return tab.browser("Browser.setPermission", { permission: { name: "clipboard-write" }, setting });
 }
 
-// Whatever the page says about a link, once there's been time for a notice to come or go.
+// Each line of the page that has a link, once there's been time for a notice to come or go.
 async function notices(tab) {
-  await sleep(600);
+  await sleep(400);
   const lines = (await tab.run(() => document.body.innerText)).split("\n");
-  return lines.filter((line) => /link/i.test(line) && !line.startsWith("Your brain"));
+  return lines.filter((line) => line.includes(tab.origin));
 }
+
+async function assertNotices(tab, expected) { assert.deepEqual(await notices(tab), expected); }
 
 async function share(tab) {
   await tab.click("Share these skies");
@@ -42,20 +44,49 @@ async function testLaterDawns(tab) {
   await playToDawn(tab, "Begin");
   await share(tab);
   await share(tab);
-  assert.deepEqual(await notices(tab), [showing(tab, "?night=7&look=3")]);
+  await assertNotices(tab, [showing(tab, "?night=7&look=3")]);
 
   const vigil = await playToDawn(tab, "Keep a vigil");
-  assert.deepEqual(await notices(tab), []);
+  await assertNotices(tab, []);
   await share(tab);
-  assert.deepEqual(await notices(tab), [showing(tab, vigil)]);
+  await assertNotices(tab, [showing(tab, vigil)]);
 
   await playToDawn(tab, "Another night");
-  assert.deepEqual(await notices(tab), []);
+  await assertNotices(tab, []);
   await share(tab);
   assert.match((await notices(tab)).join("\n"), /^This browser .*\/\?night=(?!7&)\d+&look=3$/);
 }
 
-await Promise.all([testLaterDawns].map((test) =>
+// The browser answers each request to copy only when the script says how.
+function holdClipboard() {
+  navigator.clipboard.writeText = (link) => new Promise((resolve, reject) => {
+    window.asked = link;
+    window.answer = (isCopied) => (isCopied ? resolve() : reject(new DOMException("", "NotAllowedError")));
+  });
+}
+
+// Whatever was answered at earlier dawns, and however late, a dawn shows a link just if its own
+// latest press was refused.
+async function testEveryAnswer(tab) {
+  await tab.run(holdClipboard);
+  await playToDawn(tab, "Begin");
+  for (const answers of [[true], [false], [true, true], [true, false], [false, true], [false, false]]) {
+    for (const isLastLate of [false, true]) {
+      for (const [i, isCopied] of answers.entries()) {
+        await tab.click("Share these skies");
+        if (isLastLate && i === answers.length - 1) break;
+        const link = await tab.run((value) => (answer(value), asked), isCopied);
+        await assertNotices(tab, isCopied ? [] : [showing(tab, new URL(link).search)]);
+      }
+
+      await playToDawn(tab, "Another night");
+      if (isLastLate) await tab.run((value) => answer(value), answers.at(-1));
+      await assertNotices(tab, []);
+    }
+  }
+}
+
+await Promise.all([testLaterDawns, testEveryAnswer].map((test) =>
   withTab([], async (tab) => {
     await tab.resize(480, 400);
     await tab.visit("/?night=7&look=3");
