@@ -12,6 +12,26 @@ import ./title_screen { PacePicker, VigilButton, VigilNote }
 
 pub view Dawn(series: Series, pace: Pace, title: Str, summary: Str, children: view()) {
   live is_vigil = series is :vigil(_)
+  var is_link_shown = false
+
+  fn share() {
+    kind = if @is_vigil { "vigil" } else { "night" }
+    is_copied = await Clipboard.write(link.to(series, pace))
+    if is_copied {
+      toasts.show("Link copied. It begins the same {kind} for a friend.", kind: :success)
+    }
+
+    @is_link_shown = not is_copied
+  }
+
+  // A plain toast would outlast this dawn. One with a button goes when its task is stopped.
+  task show_link {
+    run while @is_link_shown
+
+    words = "This browser wouldn’t copy the link, so here it is: {link.to(series, pace)}"
+    _ = await toasts.show_with_button(words, "Done", duration: 0s)
+    @is_link_shown = false
+  }
 
   <section class="dawn">
     <hgroup>
@@ -23,7 +43,7 @@ pub view Dawn(series: Series, pace: Pace, title: Str, summary: Str, children: vi
     <div class="again">
       <PacePicker/>
       <div class="buttons">
-        <button on.click={await share(series, pace)}>"Share these skies"</button>
+        <button on.click={await share()}>"Share these skies"</button>
         <button class.primary={not @is_vigil} on.click={game.begin_night()}>"Another night"</button>
         <VigilButton class.primary={@is_vigil}/>
       </div>
@@ -83,14 +103,4 @@ view Keepsake(attempt: Attempt) {
       <b>"{attempt.bend}°"</b> if attempt.is_found() { " found" } else { " missed" }
     </p>
   </li>
-}
-
-fn share(series: Series, pace: Pace) {
-  address = link.to(series, pace)
-  kind = if series is :vigil(_) { "vigil" } else { "night" }
-  if await Clipboard.write(address) {
-    toasts.show("Link copied. It begins the same {kind} for a friend.", kind: :success)
-  } else {
-    toasts.show("This browser wouldn’t copy the link, so here it is: {address}", duration: 0s)
-  }
 }
