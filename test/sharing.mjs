@@ -57,6 +57,24 @@ async function testLaterDawns(tab) {
   assert.match((await notices(tab)).join("\n"), /^This browser .*\/\?night=(?!7&)\d+&look=3$/);
 }
 
+// The highest number has the longest link, and the longest look needs no hint about a longer one.
+async function testDone(tab) {
+  const link = "?night=999999&look=12";
+  await allowCopying(tab, false);
+  await tab.visit(`/${link}`);
+  await playToDawn(tab, "Begin");
+  assert.deepEqual(await tab.texts("#summary"), [
+    "Find three or four birds in a row near a bank, and follow where they point.",
+  ]);
+
+  await share(tab);
+  await assertNotices(tab, [showing(tab, link)]);
+  await tab.click("Done");
+  await assertNotices(tab, []);
+  await share(tab);
+  await assertNotices(tab, [showing(tab, link)]);
+}
+
 // The browser answers each request to copy only when the script says how.
 function holdClipboard() {
   navigator.clipboard.writeText = (link) => new Promise((resolve, reject) => {
@@ -86,7 +104,7 @@ async function testEveryAnswer(tab) {
   }
 }
 
-await Promise.all([testLaterDawns, testEveryAnswer].map((test) =>
+await Promise.all([testLaterDawns, testDone, testEveryAnswer].map((test) =>
   withTab([], async (tab) => {
     await tab.resize(480, 400);
     await tab.visit("/?night=7&look=3");

@@ -1,7 +1,7 @@
 import test_tabs { css, wait }
 
 import ./player {
-  click_and_wait_for_moon, detail, lanterns, open_game, play_night, sky_after, start_game,
+  chosen, click_and_wait_for_moon, detail, lanterns, open_game, play_night, sky_after, start_game,
 }
 
 with test_tabs
@@ -58,4 +58,28 @@ test "a worse night leaves the best alone, and each pace has its own" {
   click_and_wait_for_moon(tab, "Begin")
   play_night(tab, [true, false, false, false])
   expect tab.texts(css("#best")) == [expected]
+}
+
+test "a night that reaches 80 degrees joins every bend, even with two misses on the way" {
+  set_time_limit(5m)
+  tab = open_game(link: "/?night=7&look=3")
+  click_and_wait_for_moon(tab, "Begin")
+  play_night(tab, [false, true, true, true, true, true, true, false, true])
+  expect tab.texts(css("h1")) == ["Your eye joined every bend"]
+  expect tab.texts(css("#summary")) == ["You found 7 of 9 bridges, right up to 80°."]
+  expect tab.texts(css("#best")) == ["Your best with a 3-second look is 80°."]
+}
+
+test "settings and bests that are garbled count as none" {
+  set_time_limit(120s)
+  tab = open_game(link: "/")
+  tab.store(:local, "magpie-bridge.settings", `{"pa`)
+  tab.store(:local, "magpie-bridge.bests", `{"pa`)
+  tab.visit("/?night=7")
+  expect chosen(tab) == ["Look 6 s"]
+  click_and_wait_for_moon(tab, "Begin")
+  expect tab.is_visible("Mute")
+  play_night(tab, [true, false, false, false])
+  expect tab.texts(css("#summary")) == ["You found 1 of 4 bridges, and lost the thread at 30°."]
+  expect tab.texts(css("#best")) == ["Your best with a 6-second look is 20°."]
 }

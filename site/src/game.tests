@@ -2,8 +2,8 @@
 import test_tabs { css, wait }
 
 import ./player {
-  click_and_wait_for_moon, detail, go_on, headline, open_game, play_night, play_vigil, progress,
-  trace_through, vigil_sky_after,
+  click_and_wait_for_moon, colors_at, detail, go_on, headline, main_button, open_game, play_night,
+  play_vigil, progress, trace_through, vigil_sky_after,
 }
 
 with test_tabs
@@ -73,4 +73,29 @@ test "the title and a night's dawn offer a vigil, and say what it is" {
   expect tab.is_visible(note)
   tab.click("Keep a vigil")
   expect progress(tab) == "30° 1 of 16" and tab.address() == "/"
+}
+
+test "misses lead down to 20 degrees, and the flock can be shown and hidden after one" {
+  set_time_limit(120s)
+  tab = open_game(link: "/?vigil=7&look=3")
+  tab.click("Keep a vigil")
+  for i, onward in ["On to 25°", "On to 20°", "Try another at 20°"] {
+    if i > 0 { go_on(tab) }
+    wait(1600ms)
+    tab.click("I can’t find it")
+    wait(1s)
+    expect main_button(tab) == [onward]
+  }
+
+  // These spots are on the river, just beside some birds that aren't the bridge's.
+  sky = vigil_sky_after("MM")
+  river = sky.birds[sky.span..][..10].map(bird => bird.at.moved(25.0, F64(bird.heading) + 70.0))
+  wait(5s)
+  expect colors_at(tab, river).all(color => color.g < 110)
+  tab.click("Show the flock")
+  wait(200ms)
+  expect colors_at(tab, river).all(color => color.g > 140)
+  tab.click("Hide the flock")
+  wait(200ms)
+  expect colors_at(tab, river).all(color => color.g < 110) and tab.is_visible("Show the flock")
 }

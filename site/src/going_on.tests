@@ -114,6 +114,21 @@ test "a night leaves the remembered vigil alone, and another vigil replaces it" 
   expect progress(tab) == "25° 2 of 16"
 }
 
+// This records a limit that README.md states.
+test "keeping a vigil at a night's dawn replaces the remembered one without asking" {
+  set_time_limit(120s)
+  tab = open_phone(link: "/?vigil=7&look=3")
+  _ = play_vigil(tab, "MM")
+  tab.visit("/?night=7")
+  expect offered(tab) == "2 of 16 played"
+  click_and_wait_for_moon(tab, "Begin")
+  play_night(tab, [false; 3])
+  expect tab.is_visible("Another night") and not tab.is_visible(offer)
+  tab.click("Keep a vigil")
+  tab.reload()
+  expect offered(tab) == "0 of 16 played"
+}
+
 test "going on is the main button, unless there's a link to a night or to another vigil" {
   set_time_limit(120s)
   tab = open_remembering("F")

@@ -198,3 +198,29 @@ test "Enter judges a thread that stops short, as Cross here does" {
   tab.press("enter")
   expect detail(tab).ends_with("which is too few.") and lanterns(tab) == 2
 }
+
+test "a right click and the first Space lay no thread, and Ctrl+Enter gives no verdict" {
+  tab = open_game(link: "/?night=7&look=12")
+  click_and_wait_for_moon(tab, "Begin")
+  tab.right_click(canvas())
+  expect tab.is_visible("I can’t find it")
+  tab.press("space")
+  expect tab.is_visible("I can’t find it")
+  tab.press("space")
+  expect tab.is_visible("Cross here")
+  tab.press("ctrl+enter")
+  expect headline(tab) == tracing and lanterns(tab) == 3
+  tab.press("enter")
+  expect detail(tab).ends_with("which is too few.") and lanterns(tab) == 2
+}
+
+// This records a limit that README.md states.
+test "a second drag is joined to the first by a straight line, which can stray" {
+  tab = open_game(link: "/?night=26&look=12")
+  click_and_wait_for_moon(tab, "Begin")
+  path = from_left(Night(26).deal()?.path() else panic("a night has a first sky"))
+  trace_through(tab, path[..9])
+  expect headline(tab) == tracing
+  trace_through(tab, path[9..].reversed())
+  expect detail(tab) == "You followed 19 of its 19 birds, but strayed too far."
+}
