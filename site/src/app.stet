@@ -30,12 +30,10 @@ claim before game.advance_round(time) {
     or game.skip_look called
 }
 
-claim before saved.take_look(id, vigil) {
-  id == game.vigil_id and game.series is :vigil(played) and played == vigil
-}
+claim before saved.take_look(sitting) { game.series is :vigil(played) and played == sitting }
 
 // A look is taken only when its moon is due, and no handler skips one.
-claim before saved.take_look(_, _) { game.is_moon_due returned true }
+claim before saved.take_look(_) { game.is_moon_due returned true }
 claim never uses Round.skip_look except [game.skip_look]
 claim never uses game.skip_look except [game.advance, game.go_dark]
 
@@ -54,11 +52,12 @@ claim before Vigil.record(_, is_found) {
   any Round.end(_) returned some(given) { is_found == (given.outcome == :found) }
 }
 
-// A vigil never changes a best, and a night never changes the history.
+// A vigil never changes a best, and only the vigil that's being played is added to the history or
+// to the remembered one.
 claim before saved.record_find(_, _) { game.series is :night(_) }
-claim before saved.record_vigil(vigil, _) { game.series is :vigil(played) and played == vigil }
+claim before saved.record_vigil(sitting, _) { game.series is :vigil(played) and played == sitting }
 
-// A vigil is kept only as a round ends, and under that round's pace.
+// A vigil is recorded only as a round ends, and under that round's pace.
 claim before saved.record_vigil(_, pace) {
   any Round.end(ended) returned some(_) { pace == ended.pace }
 }
@@ -69,11 +68,7 @@ claim never uses saved.remember_vigil except [game.begin_vigil]
 claim never uses game.begin_vigil except [title_screen.VigilButton]
 claim never uses saved.forget_vigil except [game.leave_vigil]
 claim never uses game.leave_vigil except [StatusBar]
-claim before saved.forget_vigil(id) { id == game.vigil_id }
-
-claim before saved.follow_vigil(id, vigil) {
-  id == game.vigil_id and game.series is :vigil(played) and played == vigil
-}
+claim before saved.forget_vigil(id) { game.series is :vigil(played) and played.id == id }
 
 // A best is saved only for a bridge that was found, at that round's own pace and bend.
 claim before saved.record_find(pace, bend) {
@@ -99,7 +94,7 @@ view Page() {
       :playing(round) => <Prompt series={game.series} round={round}/>
       :dawn(pace) => match game.series {
         :night(night) => <NightDawn night={night} pace={pace}/>
-        :vigil(vigil) => <VigilDawn vigil={vigil} pace={pace}/>
+        :vigil(sitting) => <VigilDawn sitting={sitting} pace={pace}/>
       }
     }
   </main>

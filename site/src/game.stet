@@ -5,13 +5,13 @@ import ./chimes
 import ./demo { Demo }
 import ./geometry { Point }
 import ./link
-import ./memory { Bookmark }
 import ./needle { first_place, moved }
 import ./night { Night, NightNumber }
 import ./press { Press }
 import ./round { Pace, Round }
 import ./saved
 import ./series { Series }
+import ./sitting { Sitting }
 import ./vigil { Vigil }
 
 pub type Screen = title(Demo) | playing(Round) | dawn(Pace)
@@ -20,12 +20,6 @@ pub var screen = Screen.title(Demo(0))
 
 // The night or the vigil that's being played, or whose dawn it is. The title doesn't use it.
 pub var series = Series.night(Night(0))
-
-// The id that this tab's vigil was given when it began, which may have been before a reload.
-pub var vigil_id = ""
-
-// Whether the vigil that was last finished went into the history.
-pub var was_vigil_kept = false
 
 // This is none until a key is used, and again once a pointer is.
 pub var needle: Point? = none
@@ -38,27 +32,25 @@ pub live can_trace = @screen is :playing(round) and round.can_trace()
 tested claim if @screen is :playing(round) {
   match (round.stage, @series) {
     (:ended(verdict), :night(night)) => night.attempts.last()?.verdict == verdict
-    (:ended(verdict), :vigil(vigil)) => vigil.finds.last() == (verdict.outcome == :found)
+    (:ended(verdict), :vigil(sitting)) => sitting.vigil.finds.last() == (verdict.outcome == :found)
     else => @series.next_bend() == round.sky.bend
   }
 }
 
 // A reload at any moment would find all of the remembered vigil's verdicts, and its pace.
-tested claim if (@screen, @series, saved.bookmark) is (:playing(round), :vigil(vigil), some(kept)) {
-  kept.id != @vigil_id or (kept.vigil.continues(vigil) and kept.pace == round.pace)
+tested claim if (@screen, @series, saved.bookmark) is (:playing(round), :vigil(own), some(kept)) {
+  kept.id != own.id or (kept.vigil.continues(own.vigil) and kept.pace == round.pace)
 }
 
 pub live can_leave = @screen is :playing(round)
   and round.stage is :ended(_)
-  and @series is :vigil(vigil)
-  and not vigil.is_over()
+  and @series is :vigil(sitting)
+  and not sitting.vigil.is_over()
 
 // Whether another tab has gone on with this tab's vigil, and given a verdict that this one lacks.
 live is_overtaken = @screen is :playing(_)
-  and @series is :vigil(vigil)
-  and saved.bookmark is some(bookmark)
-  and bookmark.id == @vigil_id
-  and not vigil.continues(bookmark.vigil)
+  and @series is :vigil(sitting)
+  and saved.bookmark?.overtakes(sitting) == true
 
 // Playing on would give a sky a second verdict, which a reload would lose.
 task give_way {
@@ -67,20 +59,18 @@ task give_way {
   show(:title(Demo(0)))
 }
 
-// The last that was heard of this tab's vigil. A look that another tab took stays taken, even if
-// the vigil is then finished, left or replaced.
-var last_bookmark: Bookmark? = none
-
+// A look that another tab took stays taken, even if the vigil is then finished, left or replaced.
 task keep_last_bookmark {
-  restart on saved.bookmark, @vigil_id
+  restart on saved.bookmark
 
-  if saved.bookmark?.id == @vigil_id { @last_bookmark = saved.bookmark }
+  bookmark = saved.bookmark else return
+  if edit @series is :vigil(sitting) and sitting.id == bookmark.id { sitting.last_heard = bookmark }
 }
 
 live is_waiting_in_vain = @screen is :playing(round)
   and round.stage == :waiting
-  and @series is :vigil(vigil)
-  and @last_bookmark?.refuses_look(@vigil_id, vigil) == true
+  and @series is :vigil(sitting)
+  and sitting.last_heard?.refuses_look(sitting) == true
 
 task go_dark {
   run while @is_waiting_in_vain
@@ -115,16 +105,15 @@ pub fn begin_night() {
 
 pub fn begin_vigil() {
   number = take_number(link.vigil_number())
-  @series = :vigil(Vigil(number))
-  @vigil_id = page.uuid()
-  saved.remember_vigil(@vigil_id, number, @chosen_pace)
+  id = page.uuid()
+  @series = :vigil(Sitting { id, vigil: Vigil(number) })
+  saved.remember_vigil(id, number, @chosen_pace)
   show_sky(@chosen_pace)
 }
 
 pub fn go_on_with_vigil() {
   bookmark = saved.bookmark else return
-  @series = :vigil(bookmark.vigil)
-  @vigil_id = bookmark.id
+  @series = :vigil(bookmark.resume())
   show_sky(bookmark.pace)
 }
 
@@ -138,7 +127,7 @@ fn show_sky(pace: Pace) {
 }
 
 pub fn leave_vigil() {
-  saved.forget_vigil(@vigil_id)
+  if @series is :vigil(sitting) { saved.forget_vigil(sitting.id) }
   link.forget()
   show(:title(Demo(0)))
 }
@@ -156,8 +145,8 @@ pub fn advance(milliseconds: u16, is_calm: Bool) {
     if is_calm { demo.hold_still() } else { demo.advance(milliseconds) }
   }
 
-  if is_moon_due(milliseconds) and @series is :vigil(vigil) {
-    if not saved.take_look(@vigil_id, vigil) { skip_look() }
+  if is_moon_due(milliseconds) and @series is :vigil(sitting) {
+    if not saved.take_look(sitting) { skip_look() }
   }
 
   advance_round(milliseconds)
@@ -235,19 +224,15 @@ pub fn end_round() {
   if edit @screen is :playing(round) {
     verdict = round.end() else return
     is_found = verdict.outcome == :found
-    match edit @series {
-      :night(night) => night.record(verdict, round.sky.path())
-      :vigil(vigil) => vigil.record(is_found)
-    }
-
+    @series.record(verdict, round.sky)
     match @series {
       :night(_) => if is_found { saved.record_find(round.pace, round.sky.bend) }
-      :vigil(vigil) => if vigil.is_over() {
-        @was_vigil_kept = saved.record_vigil(vigil, round.pace)
+      :vigil(sitting) => {
+        was_kept = saved.record_vigil(sitting, round.pace)
+        @series = :vigil(Sitting { ..sitting, was_kept })
       }
     }
 
-    if @series is :vigil(vigil) { saved.follow_vigil(@vigil_id, vigil) }
     if is_found { chimes.play_find() } else { chimes.play_miss() }
   }
 }

@@ -26,7 +26,7 @@ pub fn forget() {
 pub fn to(series: Series, played: Pace) -> Text {
   skies = match series {
     :night(night) => "night={night.number}"
-    :vigil(vigil) => "vigil={vigil.number}"
+    :vigil(sitting) => "vigil={sitting.vigil.number}"
   }
 
   "{window.location.origin}{window.location.pathname}?{skies}&look={played.seconds}"

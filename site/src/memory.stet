@@ -4,22 +4,12 @@ import json { Json }
 
 import ./night { NightNumber }
 import ./round { Pace }
-import ./vigil { Vigil, sky_count }
-
-// A number can be begun again and again from a link, so each beginning has an id of its own.
-// `has_had_look` says whether the moon has come out, in any tab, on the sky after the last verdict.
-pub data Bookmark { id: Text, vigil: Vigil, pace: Pace, has_had_look: Bool = false }
-  where vigil.finds.size < sky_count
+import ./sitting { Bookmark, Sitting }
+import ./vigil { Vigil }
 
 pub type Memory { pub readonly bookmark: Bookmark? = none }
 
-pub Bookmark is Json
 pub Memory is Json
-
-// Whether it's too late for a look at `vigil`'s next sky, which has had its look or its verdict.
-pub fn Bookmark.refuses_look(self, id: Str, vigil: Vigil) -> Bool {
-  @id == id and (not vigil.continues(@vigil) or (@has_had_look and vigil == @vigil))
-}
 
 pub fn Memory.new() -> Memory {
   claim result.bookmark is none
@@ -37,7 +27,10 @@ pub fn Memory.of_new_vigil(id: Str, number: NightNumber, pace: Pace) -> Memory {
 }
 
 // Catches up with a vigil that has just had a verdict.
-pub fn Memory.follow(edit self, id: Str, vigil: Vigil) {
+pub fn Memory.follow(edit self, sitting: Sitting) {
+  spec id = sitting.id
+  spec vigil = sitting.vigil
+
   // The remembered vigil is followed exactly, up to its sixteenth verdict, and no other vigil is.
   claim match old @bookmark {
     some(kept) if kept.id == id and vigil.continues(kept.vigil) => if vigil.finds.size == 16 {
@@ -63,12 +56,19 @@ pub fn Memory.follow(edit self, id: Str, vigil: Vigil) {
   }
 
   kept = @bookmark else return
-  if kept.id != id or not vigil.continues(kept.vigil) or vigil == kept.vigil { return }
-  @bookmark = if vigil.is_over() { none } else { Bookmark { ..kept, vigil, has_had_look: false } }
+  if kept.id != sitting.id or kept.overtakes(sitting) or kept.vigil == sitting.vigil { return }
+  @bookmark = if sitting.vigil.is_over() {
+    none
+  } else {
+    Bookmark { ..kept, vigil: sitting.vigil, has_had_look: false }
+  }
 }
 
-// Returns whether the moon may come out on `vigil`'s next sky, and if so, notes that it has.
-pub fn Memory.take_look(edit self, id: Str, vigil: Vigil) -> Bool {
+// Returns whether the moon may come out on the sitting's next sky, and if so, notes that it has.
+pub fn Memory.take_look(edit self, sitting: Sitting) -> Bool {
+  spec id = sitting.id
+  spec vigil = sitting.vigil
+
   // A vigil that isn't remembered always has its look, and takes none from the one that is.
   claim if old @bookmark?.id != id { result and identical(self, old self) }
 
@@ -83,11 +83,11 @@ pub fn Memory.take_look(edit self, id: Str, vigil: Vigil) -> Bool {
     vigil.continues(kept.vigil) and @bookmark == Bookmark { ..kept, vigil, has_had_look: true }
   }
 
-  if @bookmark?.refuses_look(id, vigil) == true { return false }
+  if @bookmark?.refuses_look(sitting) == true { return false }
 
   // This tab may have verdicts that couldn't be stored.
-  @follow(id, vigil)
-  if edit @bookmark is some(kept) and kept.id == id { kept.has_had_look = true }
+  @follow(sitting)
+  if edit @bookmark is some(kept) and kept.id == sitting.id { kept.has_had_look = true }
   true
 }
 

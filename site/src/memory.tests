@@ -5,9 +5,13 @@ fn played(verdicts: Str, number: NightNumber = 7) -> Vigil {
   vigil
 }
 
+fn sitting_after(verdicts: Str, id: Str = "first") -> Sitting {
+  Sitting { id, vigil: played(verdicts) }
+}
+
 fn memory_of(verdicts: Str) -> Memory {
   var memory = Memory.of_new_vigil("first", 7, :glance)
-  memory.follow("first", played(verdicts))
+  memory.follow(sitting_after(verdicts))
   memory
 }
 
@@ -17,9 +21,9 @@ test "a vigil that's read back before every sky is the same as an unbroken one, 
   for i, letter in verdicts.bytes {
     var memory = json.decode<Memory>(text)
     expect memory.bookmark == Bookmark { id: "first", vigil: played(verdicts[..i]), pace: :glance }
-    var vigil = copy (memory.bookmark?.vigil else panic("it's remembered"))
-    vigil.record(letter == 'F')
-    memory.follow("first", vigil)
+    var sitting = memory.bookmark?.resume() else panic("it's remembered")
+    sitting.vigil.record(letter == 'F')
+    memory.follow(sitting)
     text = json.encode(memory)
   }
 
@@ -28,7 +32,7 @@ test "a vigil that's read back before every sky is the same as an unbroken one, 
 
 test "another beginning leaves the remembered vigil alone, even with the same number" {
   var memory = memory_of("MM")
-  memory.follow("second", played(each("M", "MMM", "M".repeat(16))))
+  memory.follow(sitting_after(each("M", "MMM", "M".repeat(16)), id: "second"))
   memory.forget("second")
   expect memory == memory_of("MM")
   memory.forget("first")
@@ -37,13 +41,13 @@ test "another beginning leaves the remembered vigil alone, even with the same nu
 
 test "a tab that's behind can't undo or change a verdict" {
   var memory = memory_of("FM")
-  memory.follow("first", played(each("F", "FF", "MM", "FFM", "F".repeat(16))))
+  memory.follow(sitting_after(each("F", "FF", "MM", "FFM", "F".repeat(16))))
   expect memory == memory_of("FM")
 }
 
 test "a vigil that's been forgotten isn't remembered again by its next verdict" {
   var memory = Memory()
-  memory.follow("first", played("M"))
+  memory.follow(sitting_after("M"))
   expect memory.bookmark is none
 }
 
@@ -65,22 +69,22 @@ expect not can_read(`{"number":7,"finds":[1]}`) and not can_read(`{"number":7,"f
 
 test "each sky's look can be taken once, and a repeated verdict doesn't give it back" {
   var memory = memory_of("F")
-  expect memory.take_look("first", played("F"))
-  memory.follow("first", played("F"))
-  expect not memory.take_look("first", played("F"))
-  memory.follow("first", played("FM"))
-  expect memory.take_look("first", played("FM"))
+  expect memory.take_look(sitting_after("F"))
+  memory.follow(sitting_after("F"))
+  expect not memory.take_look(sitting_after("F"))
+  memory.follow(sitting_after("FM"))
+  expect memory.take_look(sitting_after("FM"))
 }
 
 test "a tab that's behind gets no look, and takes none from the next sky" {
   var memory = memory_of("FM")
-  expect not memory.take_look("first", played(each("", "F", "FF")))
+  expect not memory.take_look(sitting_after(each("", "F", "FF")))
   expect memory == memory_of("FM")
 }
 
 test "a look brings with it the verdicts that couldn't be stored" {
   var memory = memory_of("F")
-  expect memory.take_look("first", played("F")) and memory.take_look("first", played("FMM"))
+  expect memory.take_look(sitting_after("F")) and memory.take_look(sitting_after("FMM"))
   expect memory.bookmark
     == Bookmark { id: "first", vigil: played("FMM"), pace: :glance, has_had_look: true }
 }

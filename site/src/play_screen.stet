@@ -13,7 +13,7 @@ pub view StatusBar(series: Series, round: Round) {
   <header class="status-bar">
     match series {
       :night(night) => <Bends night={night} round={round}/>
-      :vigil(vigil) => <Progress vigil={vigil} round={round}/>
+      :vigil(sitting) => <Progress vigil={sitting.vigil} round={round}/>
     }
     <Moon left={round.look_left()}/>
     <div class="corner">

@@ -9,6 +9,7 @@ import ./history { Entry, History }
 import ./memory { Memory }
 import ./night { NightNumber }
 import ./round { Pace }
+import ./sitting { Sitting }
 import ./vigil { Vigil }
 
 data Settings { pace: Pace = :look, is_muted: Bool = false }
@@ -45,17 +46,22 @@ pub fn remember_vigil(id: Str, number: NightNumber, played: Pace) {
   @memory.set(Memory.of_new_vigil(id, number, played))
 }
 
-pub fn follow_vigil(id: Str, vigil: Vigil) { @memory.change(it => it.follow(id, vigil)) }
-
 // This goes by what's stored now, even if this tab hasn't heard of the latest change.
-pub fn take_look(id: Str, vigil: Vigil) -> Bool { @memory.change(it => it.take_look(id, vigil)) }
+pub fn take_look(sitting: Sitting) -> Bool { @memory.change(it => it.take_look(sitting)) }
 
 pub fn forget_vigil(id: Str) { @memory.change(it => it.forget(id)) }
 
 pub fn history_at(played: Pace) -> List<Entry> { @history.value.at(played) }
 
-// Returns whether the vigil was kept, which it isn't if its number is already in the history.
-pub fn record_vigil(vigil: Vigil, played: Pace) -> Bool {
+// Stores a vigil that has just had a verdict. Returns whether it went into the history, which it
+// does at its last verdict, unless its number is there already.
+pub fn record_vigil(sitting: Sitting, played: Pace) -> Bool {
+  was_kept = sitting.vigil.is_over() and add_to_history(sitting.vigil, played)
+  @memory.change(it => it.follow(sitting))
+  was_kept
+}
+
+fn add_to_history(vigil: Vigil, played: Pace) -> Bool {
   // A browser that doesn't know its own time zone keeps its clock in UTC.
   now = Clock.now()
   today = locale.local_date(now) else time.date(now)

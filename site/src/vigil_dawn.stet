@@ -2,23 +2,24 @@
 import locale
 
 import ./dawn_screen { Dawn }
-import ./game
 import ./round { Pace }
 import ./saved
+import ./sitting { Sitting }
 import ./vigil { Reading, Vigil, sky_count }
 
-pub view VigilDawn(vigil: Vigil, pace: Pace) {
+pub view VigilDawn(sitting: Sitting, pace: Pace) {
+  vigil = sitting.vigil
   reading = vigil.reading() else panic("the dawn comes after the last verdict")
   found = vigil.finds.count(is_found => is_found)
 
   <Dawn
-    series={:vigil(vigil)}
+    series={:vigil(sitting)}
     pace={pace}
     title={headline(reading)}
     summary="You found {found} of {sky_count} bridges, with a {pace.seconds}-second look."
   >
     <Chart vigil={vigil} reading={reading}/>
-    <Readings vigil={vigil} pace={pace}/>
+    <Readings sitting={sitting} pace={pace}/>
   </Dawn>
 }
 
@@ -79,11 +80,11 @@ view Mark(is_found: Bool) {
   }
 }
 
-view Readings(vigil: Vigil, pace: Pace) {
+view Readings(sitting: Sitting, pace: Pace) {
   live entries = saved.history_at(pace)
 
   <div class="history">
-    if not game.was_vigil_kept {
+    if not sitting.was_kept {
       <p id="not-kept">"You’ve seen these skies before, so this reading isn’t kept."</p>
     }
     <h2 id="history">"Your vigils with a {pace.seconds}-second look"</h2>
@@ -92,7 +93,7 @@ view Readings(vigil: Vigil, pace: Pace) {
     } else {
       <ol aria-labelledby="history">
         for entry in @entries key entry.number {
-          <li aria-current={game.was_vigil_kept and entry.number == vigil.number}>
+          <li aria-current={sitting.was_kept and entry.number == sitting.vigil.number}>
             <b>{entry.reading.words()}</b>" "
             <time datetime="{entry.date}">{locale.date(entry.date)}</time>
           </li>
