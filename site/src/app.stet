@@ -1,5 +1,6 @@
 // Find the Magpie Bridge. README.md says how the files fit together.
 import ./chimes
+import ./choices
 import ./dawn_screen { NightDawn }
 import ./game
 import ./demo { Demo }
@@ -78,8 +79,8 @@ claim before saved.record_find(pace, bend) {
 }
 
 // Only picking a look changes the saved choice, so a link never does.
-claim never uses saved.choose_pace except [game.pick_pace]
-claim never uses game.pick_pace except [title_screen.PacePicker]
+claim never uses saved.choose_pace except [choices.pick_pace]
+claim never uses choices.pick_pace except [title_screen.PacePicker]
 
 // No note is begun while the sound is muted.
 claim before chimes.open_audio() { not saved.is_muted }

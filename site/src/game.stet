@@ -2,12 +2,12 @@
 import page
 
 import ./chimes
+import ./choices
 import ./demo { Demo }
 import ./geometry { Point }
+import ./hand
 import ./link
-import ./needle { first_place, moved }
-import ./night { Night, NightNumber }
-import ./press { Press }
+import ./night { Night }
 import ./round { Pace, Round }
 import ./saved
 import ./series { Series }
@@ -21,12 +21,11 @@ pub var screen = Screen.title(Demo(0))
 // The night or the vigil that's being played, or whose dawn it is. The title doesn't use it.
 pub var series = Series.night(Night(0))
 
-// This is none until a key is used, and again once a pointer is.
-pub var needle: Point? = none
-
 pub var is_flock_recalled = false
 
 pub live can_trace = @screen is :playing(round) and round.can_trace()
+pub live has_thread = @screen is :playing(round) and not round.thread.is_empty()
+pub live is_settling = @screen is :playing(round) and round.is_settling()
 
 // The sky that's being played is at the series' bend, and its verdict is the series' latest.
 tested claim if @screen is :playing(round) {
@@ -78,37 +77,17 @@ task go_dark {
   skip_look()
 }
 
-// The finger or mouse that's tracing. Any other is ignored until this one is lifted.
-var pointer: Press? = none
-
-// A link's look stands in for the saved choice until the player picks one.
-var linked_pace = link.pace()
-
-pub live chosen_pace = @linked_pace else saved.pace
-
-pub fn pick_pace(picked: Pace) {
-  @linked_pace = none
-  saved.choose_pace(picked)
-}
-
-// A link's number is only for what's begun from the title.
-fn take_number(linked: NightNumber?) -> NightNumber {
-  if @screen is :title(_) { return linked else Random.below(1_000_000) }
-  link.forget()
-  Random.below(1_000_000)
-}
-
 pub fn begin_night() {
-  @series = :night(Night(take_number(link.night_number())))
-  show_sky(@chosen_pace)
+  @series = :night(Night(choices.night_number(is_from_title: @screen is :title(_))))
+  show_sky(choices.pace)
 }
 
 pub fn begin_vigil() {
-  number = take_number(link.vigil_number())
+  number = choices.vigil_number(is_from_title: @screen is :title(_))
   id = page.uuid()
   @series = :vigil(Sitting { id, vigil: Vigil(number) })
-  saved.remember_vigil(id, number, @chosen_pace)
-  show_sky(@chosen_pace)
+  saved.remember_vigil(id, number, choices.pace)
+  show_sky(choices.pace)
 }
 
 pub fn go_on_with_vigil() {
@@ -134,10 +113,9 @@ pub fn leave_vigil() {
 
 fn show(take next: Screen) {
   @screen = next
-  @pointer = none
   @is_flock_recalled = false
   chimes.hush()
-  if @needle is not none { @needle = first_place }
+  hand.reset()
 }
 
 pub fn advance(milliseconds: u16, is_calm: Bool) {
@@ -164,60 +142,27 @@ fn advance_round(milliseconds: u16) {
   if edit @screen is :playing(round) { round.advance(milliseconds) }
 }
 
-pub fn press(id: Int, at: Point) {
-  if (@pointer?.id else id) != id { return }
-  @pointer = Press(id, at)
-  @needle = none
-  if edit @screen is :playing(round) and not round.is_settling() { round.begin_stroke(at) }
+pub fn begin_stroke(at: Point) {
+  if edit @screen is :playing(round) { round.begin_stroke(at) }
 }
 
-pub fn drag(id: Int, to: Point) {
-  if @pointer?.id != id { return }
-  if edit @pointer is some(held) { held.move_to(to) }
-
-  // A pointer that was already down when the moon came out begins its stroke here.
-  if edit @screen is :playing(round) {
-    if round.thread.is_empty() { round.begin_stroke(to) } else { round.draw_to(to) }
-  }
+pub fn draw_to(to: Point) {
+  if edit @screen is :playing(round) { round.draw_to(to) }
 }
 
-pub fn release(id: Int) {
-  held = @pointer else return
-  if held.id != id { return }
-  @pointer = none
-  if not held.is_tap() { end_if_across() }
-}
-
-// The browser took the pointer away, so the thread is kept but isn't judged.
-pub fn interrupt(id: Int) {
-  if @pointer?.id == id { @pointer = none }
-}
-
-pub fn move_needle(right: Int, down: Int, is_upright: Bool) {
-  @needle = moved(@needle else first_place, right, down, is_upright)
-}
-
-// This does what a tap at the needle would. If the needle isn't showing, it just appears.
-pub fn tie_at_needle() {
-  claim never uses Round.end
-
-  if @needle is some(at) and edit @screen is :playing(round) { round.begin_stroke(at) }
-  @needle = @needle else first_place
-}
-
-// Unlike the button, the key for crossing never gives up.
-pub fn end_if_threaded() {
-  if @screen is :playing(round) and not round.thread.is_empty() { end_round() }
-}
-
-pub fn end_if_across() {
-  if @screen is :playing(round) and round.thread.reaches_across() { end_round() }
+pub fn clear_thread() {
+  if edit @screen is :playing(round) { round.clear_thread() }
 }
 
 pub fn toggle_flock() { @is_flock_recalled = not @is_flock_recalled }
 
-pub fn clear_thread() {
-  if edit @screen is :playing(round) { round.clear_thread() }
+// Unlike the button, the key for crossing never gives up.
+pub fn end_if_threaded() {
+  if @has_thread { end_round() }
+}
+
+pub fn end_if_across() {
+  if @screen is :playing(round) and round.thread.reaches_across() { end_round() }
 }
 
 pub fn end_round() {

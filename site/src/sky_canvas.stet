@@ -4,6 +4,7 @@ import browser
 import ./frame { Box, Frame }
 import ./game
 import ./geometry { Point }
+import ./hand
 import ./paint/brush { Surface }
 import ./paint/painter { Painter }
 import ./scene
@@ -21,11 +22,11 @@ pub view SkyCanvas() {
     autofocus={game.can_trace}
     on.keydown={hear_key(event)}
     on.mount={await animate(element)}
-    on.pointerdown={if event.button == 0 { game.press(event.id, place_of(event)) }}
-    on.pointermove={game.drag(event.id, place_of(event))}
-    on.pointerup={game.release(event.id)}
-    on.pointercancel={game.interrupt(event.id)}
-    on.lostpointercapture={game.interrupt(event.id)}
+    on.pointerdown={if event.button == 0 { hand.press(event.id, place_of(event)) }}
+    on.pointermove={hand.drag(event.id, place_of(event))}
+    on.pointerup={hand.release(event.id)}
+    on.pointercancel={hand.interrupt(event.id)}
+    on.lostpointercapture={hand.interrupt(event.id)}
     on.contextmenu={if game.can_trace { event.prevent_default() }}
   ></canvas>
   <div id="stage"></div>
@@ -35,11 +36,11 @@ fn hear_key(event: KeyEvent) {
   if not game.can_trace or event.alt or event.ctrl or event.meta { return }
   is_upright = current_frame().is_upright
   match event.key {
-    "ArrowLeft" => game.move_needle(-1, 0, is_upright)
-    "ArrowRight" => game.move_needle(1, 0, is_upright)
-    "ArrowUp" => game.move_needle(0, -1, is_upright)
-    "ArrowDown" => game.move_needle(0, 1, is_upright)
-    " " => game.tie_at_needle()
+    "ArrowLeft" => hand.move_needle(-1, 0, is_upright)
+    "ArrowRight" => hand.move_needle(1, 0, is_upright)
+    "ArrowUp" => hand.move_needle(0, -1, is_upright)
+    "ArrowDown" => hand.move_needle(0, 1, is_upright)
+    " " => hand.tie_at_needle()
     "Enter" => game.end_if_threaded()
     else => return
   }
@@ -95,5 +96,5 @@ fn paint(painter: Painter, clock: F64?) {
 
   shown = scene.of_round(round, game.is_flock_recalled)
   painter.paint(round.sky, round.thread.stitches, shown, clock)
-  if game.can_trace and game.needle is some(needle) { painter.paint_needle(needle) }
+  if game.can_trace and hand.needle is some(needle) { painter.paint_needle(needle) }
 }

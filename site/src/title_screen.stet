@@ -1,6 +1,7 @@
 // The story above the demo, and the way in below it.
 import icons { Icon }
 
+import ./choices
 import ./game
 import ./link
 import ./round { Pace }
@@ -76,7 +77,7 @@ pub view PacePicker() {
   <div class="paces" role="group" aria-label="How long the moon stays out">
     <Icon name={icons.moon}/>
     for pace in Pace.all {
-      <button aria-pressed={pace == game.chosen_pace} on.click={game.pick_pace(pace)}>
+      <button aria-pressed={pace == choices.pace} on.click={choices.pick_pace(pace)}>
         "{pace.label} " <small>"{pace.seconds} s"</small>
       </button>
     }
