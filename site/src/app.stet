@@ -2,9 +2,10 @@
 import ./chimes
 import ./choices
 import ./dawn_screen { NightDawn }
-import ./game
 import ./demo { Demo }
+import ./game
 import ./night { Night }
+import ./other_tabs
 import ./paint/magpie { Magpie }
 import ./paint/painter { Painter }
 import ./play_screen { Prompt, StatusBar }
@@ -36,7 +37,7 @@ claim before saved.take_look(sitting) { game.series is :vigil(played) and played
 // A look is taken only when its moon is due, and no handler skips one.
 claim before saved.take_look(_) { game.is_moon_due returned true }
 claim never uses Round.skip_look except [game.skip_look]
-claim never uses game.skip_look except [game.advance, game.go_dark]
+claim never uses game.skip_look except [game.advance, other_tabs.go_dark]
 
 // A round is ended only by its button, by a key, or by letting go of a press that wasn't a tap.
 claim never uses Round.end except [game.end_round, Demo.advance]

@@ -1,4 +1,4 @@
-// The state of the game, and everything that the player can do to it.
+// Which screen shows, which night or vigil is being played, and the steps that change them.
 import page
 
 import ./chimes
@@ -8,10 +8,11 @@ import ./geometry { Point }
 import ./hand
 import ./link
 import ./night { Night }
+import ./other_tabs
 import ./round { Pace, Round }
 import ./saved
 import ./series { Series }
-import ./sitting { Sitting }
+import ./sitting { Bookmark, Sitting }
 import ./vigil { Vigil }
 
 pub type Screen = title(Demo) | playing(Round) | dawn(Pace)
@@ -27,6 +28,11 @@ pub live can_trace = @screen is :playing(round) and round.can_trace()
 pub live has_thread = @screen is :playing(round) and not round.thread.is_empty()
 pub live is_settling = @screen is :playing(round) and round.is_settling()
 
+pub live can_leave = @screen is :playing(round)
+  and round.stage is :ended(_)
+  and @series is :vigil(sitting)
+  and not sitting.vigil.is_over()
+
 // The sky that's being played is at the series' bend, and its verdict is the series' latest.
 tested claim if @screen is :playing(round) {
   match (round.stage, @series) {
@@ -34,47 +40,6 @@ tested claim if @screen is :playing(round) {
     (:ended(verdict), :vigil(sitting)) => sitting.vigil.finds.last() == (verdict.outcome == :found)
     else => @series.next_bend() == round.sky.bend
   }
-}
-
-// A reload at any moment would find all of the remembered vigil's verdicts, and its pace.
-tested claim if (@screen, @series, saved.bookmark) is (:playing(round), :vigil(own), some(kept)) {
-  kept.id != own.id or (kept.vigil.continues(own.vigil) and kept.pace == round.pace)
-}
-
-pub live can_leave = @screen is :playing(round)
-  and round.stage is :ended(_)
-  and @series is :vigil(sitting)
-  and not sitting.vigil.is_over()
-
-// Whether another tab has gone on with this tab's vigil, and given a verdict that this one lacks.
-live is_overtaken = @screen is :playing(_)
-  and @series is :vigil(sitting)
-  and saved.bookmark?.overtakes(sitting) == true
-
-// Playing on would give a sky a second verdict, which a reload would lose.
-task give_way {
-  run while @is_overtaken
-
-  show(:title(Demo(0)))
-}
-
-// A look that another tab took stays taken, even if the vigil is then finished, left or replaced.
-task keep_last_bookmark {
-  restart on saved.bookmark
-
-  bookmark = saved.bookmark else return
-  if edit @series is :vigil(sitting) and sitting.id == bookmark.id { sitting.last_heard = bookmark }
-}
-
-live is_waiting_in_vain = @screen is :playing(round)
-  and round.stage == :waiting
-  and @series is :vigil(sitting)
-  and sitting.last_heard?.refuses_look(sitting) == true
-
-task go_dark {
-  run while @is_waiting_in_vain
-
-  skip_look()
 }
 
 pub fn begin_night() {
@@ -96,6 +61,10 @@ pub fn go_on_with_vigil() {
   show_sky(bookmark.pace)
 }
 
+pub fn hear_of(bookmark: Bookmark) {
+  if edit @series is :vigil(sitting) and sitting.id == bookmark.id { sitting.last_heard = bookmark }
+}
+
 // A series keeps the pace that it began with, even if another tab changes the setting.
 pub fn next_sky() {
   if @screen is :playing(round) { show_sky(round.pace) }
@@ -108,8 +77,10 @@ fn show_sky(pace: Pace) {
 pub fn leave_vigil() {
   if @series is :vigil(sitting) { saved.forget_vigil(sitting.id) }
   link.forget()
-  show(:title(Demo(0)))
+  show_title()
 }
+
+pub fn show_title() { show(:title(Demo(0))) }
 
 fn show(take next: Screen) {
   @screen = next
@@ -123,18 +94,15 @@ pub fn advance(milliseconds: u16, is_calm: Bool) {
     if is_calm { demo.hold_still() } else { demo.advance(milliseconds) }
   }
 
-  if is_moon_due(milliseconds) and @series is :vigil(sitting) {
-    if not saved.take_look(sitting) { skip_look() }
-  }
-
+  other_tabs.take_look_if_due(milliseconds)
   advance_round(milliseconds)
 }
 
-fn is_moon_due(milliseconds: u16) -> Bool {
+pub fn is_moon_due(milliseconds: u16) -> Bool {
   @screen is :playing(round) and round.is_moon_due(milliseconds)
 }
 
-fn skip_look() {
+pub fn skip_look() {
   if edit @screen is :playing(round) { round.skip_look() }
 }
 
