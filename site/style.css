@@ -43,6 +43,7 @@ main > :is(header, footer) {
 }
 
 .buttons { display: flex; flex: none; gap: 0.6rem; }
+.footnote { flex-basis: 100%; margin: 0; color: var(--mist); font-size: 0.85rem; text-align: center; }
 
 button {
   min-height: 2.6rem;

@@ -1,10 +1,11 @@
 // Find the Magpie Bridge. README.md says how the files fit together.
 import ./chimes
 import ./choices
-import ./dawn_screen { NightDawn }
 import ./demo { Demo }
 import ./game
+import ./look_picker
 import ./night { Night }
+import ./night_dawn { NightDawn }
 import ./other_tabs
 import ./paint/magpie { Magpie }
 import ./paint/painter { Painter }
@@ -16,6 +17,7 @@ import ./sky_canvas { SkyCanvas }
 import ./title_screen { Invitation, Story }
 import ./vigil { Vigil }
 import ./vigil_dawn { VigilDawn }
+import ./vigil_offer
 
 // No handler goes around the rules of the look, by starting a round afresh or painting for itself.
 claim never uses Round.new except [game.show_sky, Demo.new]
@@ -67,7 +69,7 @@ claim before saved.record_vigil(_, pace) {
 // Only beginning a vigil replaces the remembered one, and only its looks, its verdicts or Leave
 // change it.
 claim never uses saved.remember_vigil except [game.begin_vigil]
-claim never uses game.begin_vigil except [title_screen.VigilButton]
+claim never uses game.begin_vigil except [vigil_offer.VigilButton]
 claim never uses saved.forget_vigil except [game.leave_vigil]
 claim never uses game.leave_vigil except [StatusBar]
 claim before saved.forget_vigil(id) { game.series is :vigil(played) and played.id == id }
@@ -81,7 +83,7 @@ claim before saved.record_find(pace, bend) {
 
 // Only picking a look changes the saved choice, so a link never does.
 claim never uses saved.choose_pace except [choices.pick_pace]
-claim never uses choices.pick_pace except [title_screen.PacePicker]
+claim never uses choices.pick_pace except [look_picker.PacePicker]
 
 // No note is begun while the sound is muted.
 claim before chimes.open_audio() { not saved.is_muted }

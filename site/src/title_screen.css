@@ -20,41 +20,20 @@ h1 {
   padding-block: 1.25rem 1rem;
 }
 
-#about-vigil, .controls { flex-basis: 100%; margin: 0; color: var(--mist); font-size: 0.85rem; text-align: center; }
 .controls { margin-top: -0.4rem; }
-.invitation .buttons button { min-width: 8.5rem; min-height: 3rem; font-size: 1.1rem; }
+.invitation .buttons :global(button) { min-width: 8.5rem; min-height: 3rem; font-size: 1.1rem; }
 
 .invitation .go-on { flex-basis: 100%; align-items: center; justify-content: center; margin-bottom: 0.2rem; }
 #played { margin: 0; color: var(--mist); font-size: 0.85rem; white-space: nowrap; }
 
-.paces {
-  display: flex;
-  align-items: center;
-  padding-left: 0.8rem;
-  border: 1px solid #b9c1ee55;
-  border-radius: 2rem;
-  background: #141a48aa;
-  color: var(--mist);
-}
-
-.paces :global(svg) { margin-right: 0.3rem; }
-.paces button { border: 0; padding-inline: 0.8rem; background: none; box-shadow: none; color: var(--mist); }
-.paces button:hover { color: white; }
-.paces button[aria-pressed="true"] { background: #dfe3ff; color: var(--night); }
-.paces small { color: inherit; opacity: 0.8; }
-
 @media (max-width: 40rem), (max-height: 30rem) {
   .story, .invitation { padding-block: 0.6rem; }
-  .invitation .buttons button { min-height: 2.6rem; font-size: 1rem; }
+  .invitation .buttons :global(button) { min-height: 2.6rem; font-size: 1rem; }
   .controls { display: none; }
   .story p { font-size: 0.875rem; line-height: 1.35; }
 }
 
 @media (max-height: 30rem) {
   .invitation { gap: 0.3rem 0.75rem; }
-  .invitation .buttons button { min-width: 0; padding-inline: 1rem; }
-}
-
-@media (max-width: 22rem) {
-  .paces button { padding-inline: 0.4rem; }
+  .invitation .buttons :global(button) { min-width: 0; padding-inline: 1rem; }
 }

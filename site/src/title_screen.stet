@@ -1,12 +1,10 @@
 // The story above the demo, and the way in below it.
-import icons { Icon }
-
-import ./choices
 import ./game
 import ./link
-import ./round { Pace }
+import ./look_picker { PacePicker }
 import ./saved
 import ./vigil { sky_count }
+import ./vigil_offer { VigilButton, VigilNote }
 
 pub view Story() {
   <header class="story">
@@ -59,27 +57,8 @@ pub view Invitation() {
       <VigilButton class.primary={@main == :vigil} autofocus={@main == :vigil}/>
     </div>
     <VigilNote/>
-    <p class="controls">
+    <p class="footnote controls">
       "Drag along the birds, tap them in turn, or use the arrow keys, Space and Enter."
     </p>
   </footer>
-}
-
-pub view VigilButton(...button) {
-  <button ... aria-describedby="about-vigil" on.click={game.begin_vigil()}>"Keep a vigil"</button>
-}
-
-pub view VigilNote() {
-  <p id="about-vigil">"A vigil is sixteen skies, to find where your eye really stops."</p>
-}
-
-pub view PacePicker() {
-  <div class="paces" role="group" aria-label="How long the moon stays out">
-    <Icon name={icons.moon}/>
-    for pace in Pace.all {
-      <button aria-pressed={pace == choices.pace} on.click={choices.pick_pace(pace)}>
-        "{pace.label} " <small>"{pace.seconds} s"</small>
-      </button>
-    }
-  </div>
 }

@@ -1,7 +1,7 @@
 // The end of a vigil, with its reading, a chart of how it got there, and the readings before it.
 import locale
 
-import ./dawn_screen { Dawn }
+import ./dawn { Dawn }
 import ./round { Pace }
 import ./saved
 import ./sitting { Sitting }

@@ -30,35 +30,6 @@ h1 {
 hgroup p { color: var(--mist); font-size: 1.1rem; }
 hgroup .eyebrow { color: var(--gold); font-size: 0.85rem; letter-spacing: 0.3em; text-transform: uppercase; }
 
-ol {
-  display: flex;
-  flex-wrap: wrap;
-  justify-content: center;
-  gap: 0.75rem;
-  max-width: 64rem;
-  margin: 0;
-  padding: 0;
-  list-style: none;
-}
-
-li {
-  width: clamp(6.6rem, 14vw, 12rem);
-  margin: 0;
-  padding: 0.5rem;
-  border: 1px solid #b9c1ee22;
-  border-radius: 0.8rem;
-  background: #090c2488;
-  color: var(--mist);
-  font-size: 0.9rem;
-}
-
-li svg { display: block; width: 100%; fill: currentColor; opacity: 0.55; }
-li polyline { fill: none; stroke: none; stroke-width: 14; }
-
-li.found { border-color: #ffcd7355; color: var(--gold); }
-li.found svg { opacity: 1; filter: drop-shadow(0 0 5px #ffb046); }
-li.found polyline { stroke: currentColor; }
-
 .again { display: flex; flex-wrap: wrap; justify-content: center; gap: 0.75rem 1.5rem; }
 .again .buttons { flex: initial; flex-wrap: wrap; justify-content: center; }
 .again :global(#about-vigil) { color: #e3dcf7; }

@@ -1,0 +1,19 @@
+.paces {
+  display: flex;
+  align-items: center;
+  padding-left: 0.8rem;
+  border: 1px solid #b9c1ee55;
+  border-radius: 2rem;
+  background: #141a48aa;
+  color: var(--mist);
+}
+
+.paces :global(svg) { margin-right: 0.3rem; }
+.paces button { border: 0; padding-inline: 0.8rem; background: none; box-shadow: none; color: var(--mist); }
+.paces button:hover { color: white; }
+.paces button[aria-pressed="true"] { background: #dfe3ff; color: var(--night); }
+.paces small { color: inherit; opacity: 0.8; }
+
+@media (max-width: 22rem) {
+  .paces button { padding-inline: 0.4rem; }
+}
