@@ -7,6 +7,10 @@
   --night: #090c24;
   --mist: #b9c1ee;
   --gold: #ffcd73;
+  --glow: #ffb046;
+  --faint-line: color-mix(in srgb, var(--mist) 13.3%, transparent);
+  --button-edge: color-mix(in srgb, var(--mist) 33.3%, transparent);
+  --button-fill: #141a48aa;
 }
 
 html, body { background: var(--night); }
@@ -45,12 +49,18 @@ main > :is(header, footer) {
 .buttons { display: flex; flex: none; gap: 0.6rem; }
 .footnote { flex-basis: 100%; margin: 0; color: var(--mist); font-size: 0.85rem; text-align: center; }
 
+.dawn-card {
+  border: 1px solid var(--faint-line);
+  border-radius: 0.8rem;
+  background: color-mix(in srgb, var(--night) 53.3%, transparent);
+}
+
 button {
   min-height: 2.6rem;
   padding-inline: 1.2rem;
-  border: 1px solid #b9c1ee55;
+  border: 1px solid var(--button-edge);
   border-radius: 2rem;
-  background: #141a48aa;
+  background: var(--button-fill);
   color: inherit;
 }
 

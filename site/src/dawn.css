@@ -32,5 +32,5 @@ hgroup .eyebrow { color: var(--gold); font-size: 0.85rem; letter-spacing: 0.3em;
 
 .again { display: flex; flex-wrap: wrap; justify-content: center; gap: 0.75rem 1.5rem; }
 .again .buttons { flex: initial; flex-wrap: wrap; justify-content: center; }
-.again :global(#about-vigil) { color: #e3dcf7; }
-.aside { max-width: 38rem; color: #e3dcf7; font: italic 1rem / 1.45 var(--font-heading); }
+.again :global(#about-vigil), .aside { color: #e3dcf7; }
+.aside { max-width: 38rem; font: italic 1rem / 1.45 var(--font-heading); }

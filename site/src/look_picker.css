@@ -2,9 +2,9 @@
   display: flex;
   align-items: center;
   padding-left: 0.8rem;
-  border: 1px solid #b9c1ee55;
+  border: 1px solid var(--button-edge);
   border-radius: 2rem;
-  background: #141a48aa;
+  background: var(--button-fill);
   color: var(--mist);
 }
 

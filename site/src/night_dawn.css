@@ -15,9 +15,6 @@ li {
   width: clamp(6.6rem, 14vw, 12rem);
   margin: 0;
   padding: 0.5rem;
-  border: 1px solid #b9c1ee22;
-  border-radius: 0.8rem;
-  background: #090c2488;
   color: var(--mist);
   font-size: 0.9rem;
 }
@@ -25,6 +22,6 @@ li {
 li svg { display: block; width: 100%; fill: currentColor; opacity: 0.55; }
 li polyline { fill: none; stroke: none; stroke-width: 14; }
 
-li.found { border-color: #ffcd7355; color: var(--gold); }
-li.found svg { opacity: 1; filter: drop-shadow(0 0 5px #ffb046); }
+li.found { border-color: color-mix(in srgb, var(--gold) 33.3%, transparent); color: var(--gold); }
+li.found svg { opacity: 1; filter: drop-shadow(0 0 5px var(--glow)); }
 li.found polyline { stroke: currentColor; }

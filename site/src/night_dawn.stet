@@ -40,7 +40,7 @@ fn summary(night: Night, pace: Pace) -> Text {
 
 // A small drawing of one of the night's bridges.
 view Keepsake(attempt: Attempt) {
-  <li class.found={attempt.is_found()}>
+  <li class="dawn-card" class.found={attempt.is_found()}>
     <svg viewBox="-80 -30 1560 900" aria-hidden="true">
       <polyline points={attempt.path.map(at => "{at.x},{at.y}").join(" ")}/>
       for i, at in attempt.path key i { <circle cx={at.x} cy={at.y} r="21"/> }

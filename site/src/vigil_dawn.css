@@ -3,9 +3,6 @@ figure {
   width: min(100%, 46rem);
   margin: 0;
   padding: 1.5rem clamp(0.5rem, 2.5vw, 1.5rem) 0.75rem;
-  border: 1px solid #b9c1ee22;
-  border-radius: 0.8rem;
-  background: #090c2488;
 }
 
 svg { overflow: visible; }
@@ -16,10 +13,10 @@ text { fill: var(--mist); font-size: clamp(0.6rem, 2vw, 0.8rem); }
 .degrees { text-anchor: end; dominant-baseline: central; }
 .place { text-anchor: middle; }
 
-.rule { stroke: #b9c1ee22; }
-.step { stroke: #b9c1ee99; stroke-width: 1.5; }
+.rule { stroke: var(--faint-line); }
+.step { stroke: color-mix(in srgb, var(--mist) 60%, transparent); stroke-width: 1.5; }
 .reading { stroke: #ff7d8c; stroke-width: 2; stroke-dasharray: 7 4; }
-.star { fill: var(--gold); filter: drop-shadow(0 0 4px #ffb046); }
+.star { fill: var(--gold); filter: drop-shadow(0 0 4px var(--glow)); }
 .ring { fill: #12153f; stroke: var(--mist); stroke-width: 1.5; }
 
 figcaption { display: flex; flex-wrap: wrap; justify-content: center; gap: 0.2rem 1.1rem; margin: 0; color: var(--mist); font-size: 0.9rem; }
@@ -37,14 +34,11 @@ h2 { margin: 0; font: 1.15rem var(--font-heading); letter-spacing: 0; }
   width: 8.5rem;
   margin: 0;
   padding: 0.35rem 0;
-  border: 1px solid #b9c1ee22;
-  border-radius: 0.8rem;
-  background: #090c2488;
   font-size: 0.95rem;
   line-height: 1.35;
 }
 
-.history li[aria-current="true"] { border-color: #ffcd7399; color: var(--gold); }
+.history li[aria-current="true"] { border-color: color-mix(in srgb, var(--gold) 60%, transparent); color: var(--gold); }
 time { color: var(--mist); font-size: 0.8rem; }
 
 @media (max-width: 30rem) {
@@ -53,5 +47,5 @@ time { color: var(--mist); font-size: 0.8rem; }
 
 /* A high-contrast theme doesn't recolor the chart's marks, so they keep the night behind them. */
 @media (forced-colors: active) {
-  figure { forced-color-adjust: none; background: var(--night); }
+  figure.dawn-card { forced-color-adjust: none; background: var(--night); }
 }

@@ -30,7 +30,7 @@ fn headline(reading: Reading) -> Text { "Your eye stops at {reading.words()}" }
 view Chart(vigil: Vigil, reading: Reading) {
   live bends = vigil.bends()
 
-  <figure>
+  <figure class="dawn-card">
     <svg class="chart" aria-hidden="true">
       for bend in 20..=80 by 10 {
         <line class="rule" x2="100%" y1={level(bend)} y2={level(bend)}/>
@@ -93,7 +93,10 @@ view Readings(sitting: Sitting, pace: Pace) {
     } else {
       <ol aria-labelledby="history">
         for entry in @entries key entry.number {
-          <li aria-current={sitting.was_kept and entry.number == sitting.vigil.number}>
+          <li
+            class="dawn-card"
+            aria-current={sitting.was_kept and entry.number == sitting.vigil.number}
+          >
             <b>{entry.reading.words()}</b>" "
             <time datetime="{entry.date}">{locale.date(entry.date)}</time>
           </li>
