@@ -81,7 +81,7 @@ async function testEveryScreen(tab) {
   };
 
   await tab.visit("/?night=7&look=3");
-  await check("h1", "button", ".paces svg");
+  await check("h1", "button", ".looks svg");
   await tab.click("Begin");
   await tab.pass(2000);
   await check(".bends li", ".moon path", ".lantern.lit", ".sound svg", ".prompt p > *", "button:enabled");

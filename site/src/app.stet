@@ -61,9 +61,9 @@ claim before Vigil.record(_, is_found) {
 claim before saved.record_find(_, _) { game.series is :night(_) }
 claim before saved.record_vigil(sitting, _) { game.series is :vigil(played) and played == sitting }
 
-// A vigil is recorded only as a round ends, and under that round's pace.
-claim before saved.record_vigil(_, pace) {
-  any Round.end(ended) returned some(_) { pace == ended.pace }
+// A vigil is recorded only as a round ends, and under that round's look.
+claim before saved.record_vigil(_, look) {
+  any Round.end(ended) returned some(_) { look == ended.look }
 }
 
 // Only beginning a vigil replaces the remembered one, and only its looks, its verdicts or Leave
@@ -74,16 +74,16 @@ claim never uses saved.forget_vigil except [game.leave_vigil]
 claim never uses game.leave_vigil except [StatusBar]
 claim before saved.forget_vigil(id) { game.series is :vigil(played) and played.id == id }
 
-// A best is saved only for a bridge that was found, at that round's own pace and bend.
-claim before saved.record_find(pace, bend) {
+// A best is saved only for a bridge that was found, at that round's own look and bend.
+claim before saved.record_find(look, bend) {
   any Round.end(ended) returned some(given) {
-    given.outcome == :found and pace == ended.pace and bend == ended.sky.bend
+    given.outcome == :found and look == ended.look and bend == ended.sky.bend
   }
 }
 
 // Only picking a look changes the saved choice, so a link never does.
-claim never uses saved.choose_pace except [choices.pick_pace]
-claim never uses choices.pick_pace except [look_picker.PacePicker]
+claim never uses saved.choose_look except [choices.pick_look]
+claim never uses choices.pick_look except [look_picker.LookPicker]
 
 // No note is begun while the sound is muted.
 claim before chimes.open_audio() { not saved.is_muted }
@@ -96,9 +96,9 @@ view Page() {
     match game.screen {
       :title(_) => <Invitation/>
       :playing(round) => <Prompt series={game.series} round={round}/>
-      :dawn(pace) => match game.series {
-        :night(night) => <NightDawn night={night} pace={pace}/>
-        :vigil(sitting) => <VigilDawn sitting={sitting} pace={pace}/>
+      :dawn(played_look) => match game.series {
+        :night(night) => <NightDawn night={night} look={played_look}/>
+        :vigil(sitting) => <VigilDawn sitting={sitting} look={played_look}/>
       }
     }
   </main>

@@ -3,18 +3,18 @@ import widgets/toasts
 
 import ./game
 import ./link
-import ./look_picker { PacePicker }
-import ./round { Pace }
+import ./look { Look }
+import ./look_picker { LookPicker }
 import ./series { Series }
 import ./vigil_offer { VigilButton, VigilNote }
 
-pub view Dawn(series: Series, pace: Pace, title: Str, summary: Str, children: view()) {
+pub view Dawn(series: Series, look: Look, title: Str, summary: Str, children: view()) {
   live is_vigil = series is :vigil(_)
   var is_link_shown = false
 
   fn share() {
     kind = if @is_vigil { "vigil" } else { "night" }
-    is_copied = await Clipboard.write(link.to(series, pace))
+    is_copied = await Clipboard.write(link.to(series, look))
     if is_copied {
       toasts.show("Link copied. It begins the same {kind} for a friend.", kind: :success)
     }
@@ -26,7 +26,7 @@ pub view Dawn(series: Series, pace: Pace, title: Str, summary: Str, children: vi
   task show_link {
     run while @is_link_shown
 
-    words = "This browser wouldn’t copy the link, so here it is: {link.to(series, pace)}"
+    words = "This browser wouldn’t copy the link, so here it is: {link.to(series, look)}"
     _ = await toasts.show_with_button(words, "Done", duration: 0s)
     @is_link_shown = false
   }
@@ -39,7 +39,7 @@ pub view Dawn(series: Series, pace: Pace, title: Str, summary: Str, children: vi
     </hgroup>
     children()
     <div class="again">
-      <PacePicker/>
+      <LookPicker/>
       <div class="buttons">
         <button on.click={await share()}>"Share these skies"</button>
         <button class.primary={not @is_vigil} on.click={game.begin_night()}>"Another night"</button>

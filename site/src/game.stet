@@ -7,15 +7,16 @@ import ./demo { Demo }
 import ./geometry { Point }
 import ./hand
 import ./link
+import ./look { Look }
 import ./night { Night }
 import ./other_tabs
-import ./round { Pace, Round }
+import ./round { Round }
 import ./saved
 import ./series { Series }
 import ./sitting { Bookmark, Sitting }
 import ./vigil { Vigil }
 
-pub type Screen = title(Demo) | playing(Round) | dawn(Pace)
+pub type Screen = title(Demo) | playing(Round) | dawn(Look)
 
 pub var screen = Screen.title(Demo(0))
 
@@ -44,34 +45,34 @@ tested claim if @screen is :playing(round) {
 
 pub fn begin_night() {
   @series = :night(Night(choices.night_number(is_from_title: @screen is :title(_))))
-  show_sky(choices.pace)
+  show_sky(choices.look)
 }
 
 pub fn begin_vigil() {
   number = choices.vigil_number(is_from_title: @screen is :title(_))
   id = page.uuid()
   @series = :vigil(Sitting { id, vigil: Vigil(number) })
-  saved.remember_vigil(id, number, choices.pace)
-  show_sky(choices.pace)
+  saved.remember_vigil(id, number, choices.look)
+  show_sky(choices.look)
 }
 
 pub fn go_on_with_vigil() {
   bookmark = saved.bookmark else return
   @series = :vigil(bookmark.resume())
-  show_sky(bookmark.pace)
+  show_sky(bookmark.look)
 }
 
 pub fn hear_of(bookmark: Bookmark) {
   if edit @series is :vigil(sitting) and sitting.id == bookmark.id { sitting.last_heard = bookmark }
 }
 
-// A series keeps the pace that it began with, even if another tab changes the setting.
+// A series keeps the look that it began with, even if another tab changes the setting.
 pub fn next_sky() {
-  if @screen is :playing(round) { show_sky(round.pace) }
+  if @screen is :playing(round) { show_sky(round.look) }
 }
 
-fn show_sky(pace: Pace) {
-  show(if @series.deal() is some(sky) { :playing(Round(sky, pace)) } else { :dawn(pace) })
+fn show_sky(look: Look) {
+  show(if @series.deal() is some(sky) { :playing(Round(sky, look)) } else { :dawn(look) })
 }
 
 pub fn leave_vigil() {
@@ -139,9 +140,9 @@ pub fn end_round() {
     is_found = verdict.outcome == :found
     @series.record(verdict, round.sky)
     match @series {
-      :night(_) => if is_found { saved.record_find(round.pace, round.sky.bend) }
+      :night(_) => if is_found { saved.record_find(round.look, round.sky.bend) }
       :vigil(sitting) => {
-        was_kept = saved.record_vigil(sitting, round.pace)
+        was_kept = saved.record_vigil(sitting, round.look)
         @series = :vigil(Sitting { ..sitting, was_kept })
       }
     }

@@ -288,7 +288,7 @@ test "the title still fits a small phone, either way up" {
   tab = open_remembering("M".repeat(15), link: each("/", "/?night=7"))
   tab.resize(width, height)
   boxes = [
-    "h1", "#stage", ".go-on button", "#played", ".paces", ".paces + .buttons", "#about-vigil",
+    "h1", "#stage", ".go-on button", "#played", ".looks", ".looks + .buttons", "#about-vigil",
   ].map(part => tab.bounding_box(css(part)))
   expect boxes[1].height >= 120.0 and not tab.overflows_horizontally(css("html"))
   for i, box in boxes {

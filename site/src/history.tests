@@ -3,14 +3,14 @@ import random
 fn day(number: Int) -> Date { Date.of(2027, 1, number) else panic("it's a day in January") }
 
 // The first `finds` skies are found, and the rest are missed.
-fn played(number: NightNumber, finds: Int = 0, skies: Int = 16) -> Vigil {
+fn played(number: SeriesNumber, finds: Int = 0, skies: Int = 16) -> Vigil {
   var vigil = Vigil(number)
   for i in 0..skies { vigil.record(i < finds) }
   vigil
 }
 
-fn numbers_at(history: History, pace: Pace) -> List<Int> {
-  history.at(pace).map(entry => Int(entry.number))
+fn numbers_at(history: History, look: Look) -> List<Int> {
+  history.at(look).map(entry => Int(entry.number))
 }
 
 test "each look has its own latest ten, oldest first" {
@@ -19,7 +19,7 @@ test "each look has its own latest ten, oldest first" {
   expect history.keep(played(12, finds: 16), :glance, day(12))
   expect numbers_at(history, :look) == [2, 3, 4, 5, 6, 7, 8, 9, 10, 11]
   reading = Reading { degrees: 80, wording: :or_beyond }
-  expect history.at(:glance) == [Entry { number: 12, pace: :glance, reading, date: day(12) }]
+  expect history.at(:glance) == [Entry { number: 12, look: :glance, reading, date: day(12) }]
   expect history.at(:gaze) == []
   expect json.try_decode<History>(json.encode(history)) == history
 }
@@ -29,20 +29,20 @@ test "a vigil isn't kept if it's unfinished, or its number is in any look's hist
   expect history.keep(played(7), :look, day(1))
   before = copy history
   expect not history.keep(played(8, skies: 15), :look, day(2))
-  expect not history.keep(played(7, finds: 16), each(Pace.all), day(2))
+  expect not history.keep(played(7, finds: 16), each(Look.all), day(2))
   expect history == before
 }
 
-// Few numbers and a favorite pace make repeats and full histories common.
+// Few numbers and a favorite look make repeats and full histories common.
 test "a history keeps what a plain model does, whatever the order of the dates" (seed: u16) {
   var rng = random.new(seed), history = History(), model = [List<Int>(); 3]
   for _ in 0..60 {
-    (number, look) = (rng.below(40), min(rng.below(5), 2))
+    (number, which) = (rng.below(40), min(rng.below(5), 2))
     is_new = not model.any(numbers => numbers.has(number))
-    expect history.keep(played(number), Pace.all[look], day(1 + rng.below(31))) == is_new
-    if is_new { model[look].push(number) }
-    if model[look].size > 10 { _ = model[look].remove(0) }
-    expect Pace.all.map(pace => numbers_at(history, pace)) == model
+    expect history.keep(played(number), Look.all[which], day(1 + rng.below(31))) == is_new
+    if is_new { model[which].push(number) }
+    if model[which].size > 10 { _ = model[which].remove(0) }
+    expect Look.all.map(look => numbers_at(history, look)) == model
   }
 }
 

@@ -3,17 +3,17 @@
 import browser
 import router
 
-import ./night { NightNumber }
-import ./round { Pace }
+import ./look { Look }
 import ./series { Series }
+import ./series_number { SeriesNumber }
 
-pub fn night_number() -> NightNumber? { NightNumber.of(try part("night")) }
+pub fn night_number() -> SeriesNumber? { SeriesNumber.of(try part("night")) }
 
-pub fn vigil_number() -> NightNumber? { NightNumber.of(try part("vigil")) }
+pub fn vigil_number() -> SeriesNumber? { SeriesNumber.of(try part("vigil")) }
 
-pub fn pace() -> Pace? {
+pub fn look() -> Look? {
   seconds = try part("look")
-  Pace.all.first_where(choice => choice.seconds == seconds)
+  Look.all.first_where(choice => choice.seconds == seconds)
 }
 
 fn part(name: Str) -> Int? { (try router.query(name)).to_int() }
@@ -23,7 +23,7 @@ pub fn forget() {
   if ["night", "vigil", "look"].any(name => router.query(name) is not none) { router.replace("/") }
 }
 
-pub fn to(series: Series, played: Pace) -> Text {
+pub fn to(series: Series, played: Look) -> Text {
   skies = match series {
     :night(night) => "night={night.number}"
     :vigil(sitting) => "vigil={sitting.vigil.number}"

@@ -9,9 +9,9 @@ with test_tabs
 
 const holds = "The bridge holds, and the stars meet."
 
-fn open_with_saved(pace: Str, address: Str) -> BrowserTab {
+fn open_with_saved(look: Str, address: Str) -> BrowserTab {
   tab = open_game(320, 568, link: "/")
-  tab.click(pace)
+  tab.click(look)
   tab.visit(address)
   tab
 }

@@ -1,4 +1,4 @@
-.paces {
+.looks {
   display: flex;
   align-items: center;
   padding-left: 0.8rem;
@@ -8,12 +8,12 @@
   color: var(--mist);
 }
 
-.paces :global(svg) { margin-right: 0.3rem; }
-.paces button { border: 0; padding-inline: 0.8rem; background: none; box-shadow: none; color: var(--mist); }
-.paces button:hover { color: white; }
-.paces button[aria-pressed="true"] { background: #dfe3ff; color: var(--night); }
-.paces small { color: inherit; opacity: 0.8; }
+.looks :global(svg) { margin-right: 0.3rem; }
+.looks button { border: 0; padding-inline: 0.8rem; background: none; box-shadow: none; color: var(--mist); }
+.looks button:hover { color: white; }
+.looks button[aria-pressed="true"] { background: #dfe3ff; color: var(--night); }
+.looks small { color: inherit; opacity: 0.8; }
 
 @media (max-width: 22rem) {
-  .paces button { padding-inline: 0.4rem; }
+  .looks button { padding-inline: 0.4rem; }
 }

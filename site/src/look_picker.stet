@@ -2,14 +2,14 @@
 import icons { Icon }
 
 import ./choices
-import ./round { Pace }
+import ./look { Look }
 
-pub view PacePicker() {
-  <div class="paces" role="group" aria-label="How long the moon stays out">
+pub view LookPicker() {
+  <div class="looks" role="group" aria-label="How long the moon stays out">
     <Icon name={icons.moon}/>
-    for pace in Pace.all {
-      <button aria-pressed={pace == choices.pace} on.click={choices.pick_pace(pace)}>
-        "{pace.label} " <small>"{pace.seconds} s"</small>
+    for look in Look.all {
+      <button aria-pressed={look == choices.look} on.click={choices.pick_look(look)}>
+        "{look.label} " <small>"{look.seconds} s"</small>
       </button>
     }
   </div>

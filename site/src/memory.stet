@@ -2,8 +2,8 @@
 // here can't be read, and so counts as empty.
 import json { Json }
 
-import ./night { NightNumber }
-import ./round { Pace }
+import ./look { Look }
+import ./series_number { SeriesNumber }
 import ./sitting { Bookmark, Sitting }
 import ./vigil { Vigil }
 
@@ -17,13 +17,13 @@ pub fn Memory.new() -> Memory {
   Memory {}
 }
 
-pub fn Memory.of_new_vigil(id: Str, number: NightNumber, pace: Pace) -> Memory {
+pub fn Memory.of_new_vigil(id: Str, number: SeriesNumber, look: Look) -> Memory {
   claim result.bookmark is some(kept)
-    and (kept.id, kept.vigil.number, kept.pace) == (id, number, pace)
+    and (kept.id, kept.vigil.number, kept.look) == (id, number, look)
     and kept.vigil.finds.is_empty()
     and not kept.has_had_look
 
-  Memory { bookmark: Bookmark { id, vigil: Vigil(number), pace } }
+  Memory { bookmark: Bookmark { id, vigil: Vigil(number), look } }
 }
 
 // Catches up with a vigil that has just had a verdict.
@@ -36,7 +36,7 @@ pub fn Memory.follow(edit self, sitting: Sitting) {
     some(kept) if kept.id == id and vigil.continues(kept.vigil) => if vigil.finds.size == 16 {
       @bookmark is none
     } else {
-      @bookmark is some(now) and now.id == id and now.vigil == vigil and now.pace == kept.pace
+      @bookmark is some(now) and now.id == id and now.vigil == vigil and now.look == kept.look
     }
     else => identical(self, old self)
   }

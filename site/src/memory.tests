@@ -1,5 +1,5 @@
 // F is a find, and M is a miss.
-fn played(verdicts: Str, number: NightNumber = 7) -> Vigil {
+fn played(verdicts: Str, number: SeriesNumber = 7) -> Vigil {
   var vigil = Vigil(number)
   for letter in verdicts.bytes { vigil.record(letter == 'F') }
   vigil
@@ -20,7 +20,7 @@ test "a vigil that's read back before every sky is the same as an unbroken one, 
   var text = json.encode(Memory.of_new_vigil("first", 7, :glance))
   for i, letter in verdicts.bytes {
     var memory = json.decode<Memory>(text)
-    expect memory.bookmark == Bookmark { id: "first", vigil: played(verdicts[..i]), pace: :glance }
+    expect memory.bookmark == Bookmark { id: "first", vigil: played(verdicts[..i]), look: :glance }
     var sitting = memory.bookmark?.resume() else panic("it's remembered")
     sitting.vigil.record(letter == 'F')
     memory.follow(sitting)
@@ -51,8 +51,8 @@ test "a vigil that's been forgotten isn't remembered again by its next verdict" 
   expect memory.bookmark is none
 }
 
-fn can_read(vigil: Str, pace: Str = "look") -> Bool {
-  text = "\{\"bookmark\":\{\"id\":\"first\",\"vigil\":{vigil},\"pace\":\"{pace}\"}}"
+fn can_read(vigil: Str, look: Str = "look") -> Bool {
+  text = "\{\"bookmark\":\{\"id\":\"first\",\"vigil\":{vigil},\"pace\":\"{look}\"}}"
   json.try_decode<Memory>(text)?.bookmark is not none
 }
 
@@ -62,7 +62,7 @@ fn with_misses(count: Size) -> Text {
 
 expect can_read(with_misses(0)) and can_read(with_misses(15))
 expect not can_read(with_misses(16)) and not can_read(with_misses(17))
-expect not can_read(with_misses(1), pace: "stare")
+expect not can_read(with_misses(1), look: "stare")
 expect not can_read(`{"number":1000000,"finds":[]}`) and not can_read(`{"number":-1,"finds":[]}`)
 expect not can_read(`{"number":7}`) and not can_read(`{"number":7,"finds":null}`)
 expect not can_read(`{"number":7,"finds":[1]}`) and not can_read(`{"number":7,"finds":[null]}`)
@@ -86,5 +86,5 @@ test "a look brings with it the verdicts that couldn't be stored" {
   var memory = memory_of("F")
   expect memory.take_look(sitting_after("F")) and memory.take_look(sitting_after("FMM"))
   expect memory.bookmark
-    == Bookmark { id: "first", vigil: played("FMM"), pace: :glance, has_had_look: true }
+    == Bookmark { id: "first", vigil: played("FMM"), look: :glance, has_had_look: true }
 }

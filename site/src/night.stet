@@ -4,15 +4,13 @@ import random
 
 import ./bridge { Bend }
 import ./geometry { Point }
+import ./series_number { SeriesNumber }
 import ./sky { Sky }
 import ./verdict { Verdict }
 
 // There are seven bends, for the seventh night of the seventh month.
 pub const bend_count = 7
 pub const lantern_count = 3
-
-// The same number always gives the same skies, so a friend can be sent a night to try.
-pub type NightNumber = Int where 0 <= it < 1_000_000
 
 pub data Attempt { bend: Bend, verdict: Verdict, path: List<Point> }
 
@@ -25,7 +23,7 @@ pub fn bend_at(level: Int) -> Bend {
 }
 
 pub type Night {
-  pub readonly number: NightNumber,
+  pub readonly number: SeriesNumber,
   pub readonly attempts: List<Attempt> = [],
   pub readonly bridges_found: Int = 0,
   pub readonly lanterns: Int = lantern_count,
@@ -42,7 +40,7 @@ pub type Night {
     attempt.is_found() and attempt.bend == 10 + 10 * @bridges_found
   }
 
-pub fn Night.new(number: NightNumber) -> Night {
+pub fn Night.new(number: SeriesNumber) -> Night {
   claim result.number == number and result.attempts.is_empty()
 
   Night { number }

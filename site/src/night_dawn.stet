@@ -1,16 +1,16 @@
 // The end of a night, with a drawing of each of its bridges.
 import ./dawn { Dawn }
+import ./look { Look }
 import ./night { Attempt, Night, bend_count }
-import ./round { Pace }
 import ./saved
 
-pub view NightDawn(night: Night, pace: Pace) {
-  <Dawn series={:night(night)} pace={pace} title={headline(night)} summary={summary(night, pace)}>
+pub view NightDawn(night: Night, look: Look) {
+  <Dawn series={:night(night)} look={look} title={headline(night)} summary={summary(night, look)}>
     <ol aria-label="Tonight’s bridges">
       for i, attempt in night.attempts key i { <Keepsake attempt={attempt}/> }
     </ol>
-    if saved.best_at(pace) is some(best) {
-      <p id="best">"Your best with a {pace.seconds}-second look is {best}°."</p>
+    if saved.best_at(look) is some(best) {
+      <p id="best">"Your best with a {look.seconds}-second look is {best}°."</p>
     }
   </Dawn>
 }
@@ -23,11 +23,11 @@ fn headline(night: Night) -> Text {
   }
 }
 
-fn summary(night: Night, pace: Pace) -> Text {
+fn summary(night: Night, look: Look) -> Text {
   last = night.attempts.last() else return ""
   if night.bridges_found == 0 {
     hint = "Find three or four birds in a row near a bank, and follow where they point."
-    return if pace == :gaze { hint } else { "{hint} A longer look helps too." }
+    return if look == :gaze { hint } else { "{hint} A longer look helps too." }
   }
 
   tally = "You found {night.bridges_found} of {night.attempts.size} bridges"

@@ -46,15 +46,15 @@ test "a night with no finds gets a hint, can be shared, and leads to a fresh one
   expect tab.address() == "/"
 }
 
-test "a worse night leaves the best alone, and each pace has its own" {
+test "a worse night leaves the best alone, and each look has its own" {
   set_time_limit(120s)
-  (pace, expected) = each(
+  (look, expected) = each(
     ("Look 6 s", "Your best with a 6-second look is 60°."),
     ("Gaze 12 s", "Your best with a 12-second look is 20°."),
   )
   tab = open_game()
   tab.store(:local, "magpie-bridge.bests", `{"bends":{"look":60}}`)
-  tab.click(pace)
+  tab.click(look)
   click_and_wait_for_moon(tab, "Begin")
   play_night(tab, [true, false, false, false])
   expect tab.texts(css("#best")) == [expected]

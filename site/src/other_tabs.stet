@@ -3,10 +3,10 @@
 import ./game
 import ./saved
 
-// A reload at any moment would find all of the remembered vigil's verdicts, and its pace.
+// A reload at any moment would find all of the remembered vigil's verdicts, and its look.
 tested claim if (game.screen, game.series) is (:playing(round), :vigil(sitting))
     and saved.bookmark is some(kept) {
-  kept.id != sitting.id or (kept.vigil.continues(sitting.vigil) and kept.pace == round.pace)
+  kept.id != sitting.id or (kept.vigil.continues(sitting.vigil) and kept.look == round.look)
 }
 
 live is_overtaken = game.screen is :playing(_)

@@ -69,7 +69,7 @@ test "muting cuts off the notes that are still to come, whichever tab it's done 
 }
 
 fn buttons_fit(tab: BrowserTab, width: Int) -> Bool {
-  tab.bounding_boxes(css("button, .paces")).all(box => 0.0 <= box.x <= F64(width) - box.width)
+  tab.bounding_boxes(css("button, .looks")).all(box => 0.0 <= box.x <= F64(width) - box.width)
 }
 
 test "on every screen, the buttons fit across the window" {

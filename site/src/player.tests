@@ -94,7 +94,7 @@ pub fn play_night(tab: BrowserTab, finds: [Bool]) {
   }
 }
 
-pub fn chosen(tab: BrowserTab) -> List<Text> { tab.texts(css(`.paces [aria-pressed="true"]`)) }
+pub fn chosen(tab: BrowserTab) -> List<Text> { tab.texts(css(`.looks [aria-pressed="true"]`)) }
 
 pub fn main_button(tab: BrowserTab) -> List<Text> { tab.texts(css(".primary")) }
 

@@ -1,7 +1,6 @@
 // One sky, from the wait for the moon to the verdict. Times are in milliseconds.
-import json { Json }
-
 import ./geometry { Point }
+import ./look { Look }
 import ./sky { Sky }
 import ./thread { Thread }
 import ./verdict { Verdict, judge }
@@ -9,22 +8,12 @@ import ./verdict { Verdict, judge }
 pub const wait_for_moon = 1200
 const time_to_settle = 900
 
-pub table Pace | label: Str | seconds: Int {
-  glance       | "Glance"   | 3
-  look         | "Look"     | 6
-  gaze         | "Gaze"     | 12
-}
-
-pub Pace is Json
-
-pub fn Pace.milliseconds(self) -> Int { @seconds * 1000 }
-
 // The flock can be seen only while the stage is moonlit, and again once the round has ended.
 pub type Stage = waiting | moonlit | dark | ended(Verdict)
 
 pub type Round {
   pub readonly sky: Sky,
-  pub readonly pace: Pace,
+  pub readonly look: Look,
   pub readonly thread: Thread = Thread(),
   pub readonly stage: Stage = :waiting,
   pub readonly stage_time: Int = 0,
@@ -33,12 +22,12 @@ pub type Round {
 }
   claim @stage_time >= 0
   claim if @stage == :waiting { @stage_time < wait_for_moon }
-  // The look is never longer than the pace allows.
-  claim if @stage == :moonlit { @stage_time < @pace.milliseconds() }
+  // The moon is never out for longer than the look allows.
+  claim if @stage == :moonlit { @stage_time < @look.milliseconds() }
   // The verdict is always that of the thread which is shown.
   claim if @stage is :ended(verdict) { verdict == judge(@thread.stitches, @sky.path()) }
   // Nothing that the player does swaps the sky or winds the clock back, so there's only one look.
-  claim every method { @sky == old @sky and @pace == old @pace }
+  claim every method { @sky == old @sky and @look == old @look }
   claim every method {
     order(@stage) > order(old @stage) or (@stage == old @stage and @stage_time >= old @stage_time)
   }
@@ -58,11 +47,11 @@ spec fn order(stage: Stage) -> Int {
   }
 }
 
-pub fn Round.new(sky: Sky, pace: Pace) -> Round {
+pub fn Round.new(sky: Sky, look: Look) -> Round {
   claim result.stage == :waiting and result.thread.stitches.is_empty()
-  claim result.sky == sky and result.pace == pace
+  claim result.sky == sky and result.look == look
 
-  Round { sky, pace }
+  Round { sky, look }
 }
 
 pub fn Round.advance(edit self, time: u16) {
@@ -75,13 +64,13 @@ pub fn Round.advance(edit self, time: u16) {
   claim if old @stage == :waiting { (@stage == :moonlit) == old @is_moon_due(time) }
   claim if @stage == old @stage { @stage_time == old @stage_time + time }
   claim if old @stage == :moonlit {
-    (@stage == :dark) == (old @stage_time + time >= 1000 * @pace.seconds)
+    (@stage == :dark) == (old @stage_time + time >= 1000 * @look.seconds)
   }
 
   @stage_time += time
   if @stage == :waiting and @stage_time >= wait_for_moon {
     (@stage, @stage_time) = (:moonlit, 0)
-  } else if @stage == :moonlit and @stage_time >= @pace.milliseconds() {
+  } else if @stage == :moonlit and @stage_time >= @look.milliseconds() {
     (@stage, @stage_time) = (:dark, 0)
   }
 }
@@ -110,7 +99,7 @@ pub fn Round.is_settling(self) -> Bool {
 pub fn Round.look_left(self) -> F64 {
   match @stage {
     :waiting => 1.0
-    :moonlit => 1.0 - F64(@stage_time) / F64(@pace.milliseconds())
+    :moonlit => 1.0 - F64(@stage_time) / F64(@look.milliseconds())
     else => 0.0
   }
 }

@@ -2,9 +2,9 @@ import random
 
 import ./sky
 
-fn new_round(pace: Pace) -> Round {
+fn new_round(look: Look) -> Round {
   var rng = random.new(3)
-  Round(sky.deal(20, edit rng), pace)
+  Round(sky.deal(20, edit rng), look)
 }
 
 fn trace_bridge(edit round: Round) {
@@ -13,9 +13,9 @@ fn trace_bridge(edit round: Round) {
   for bird in path { round.draw_to(bird) }
 }
 
-test "the moon stays out for as long as the pace says" {
-  (pace, length) = each((Pace.glance, 3000), (Pace.look, 6000), (Pace.gaze, 12_000))
-  var round = new_round(pace)
+test "the moon stays out for as long as the look says" {
+  (look, length) = each((Look.glance, 3000), (Look.look, 6000), (Look.gaze, 12_000))
+  var round = new_round(look)
   round.advance(1199)
   expect round.stage == :waiting
   round.advance(1)

@@ -19,9 +19,9 @@ fn finish_vigil(tab: BrowserTab) {
 
 fn readings(tab: BrowserTab) -> List<Text> { tab.texts(css(".history li b")) }
 
-fn stored_numbers(tab: BrowserTab, pace: Pace) -> List<Int> {
+fn stored_numbers(tab: BrowserTab, look: Look) -> List<Int> {
   text = tab.stored(:local, key) else return []
-  json.decode<History>(text).at(pace).map(entry => Int(entry.number))
+  json.decode<History>(text).at(look).map(entry => Int(entry.number))
 }
 
 // Vigil 1 read "about 41°" on January 1, and so on.

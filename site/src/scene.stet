@@ -33,7 +33,7 @@ pub fn of_round(round: Round, is_flock_recalled: Bool) -> Scene {
   match round.stage {
     :waiting | :dark => Scene {}
     :moonlit => {
-      light = ramp(seconds, 0.0, 0.35) * ramp(F64(round.pace.seconds) - seconds, 0.0, 0.6)
+      light = ramp(seconds, 0.0, 0.35) * ramp(F64(round.look.seconds) - seconds, 0.0, 0.6)
       Scene { moonlight: light, flock_opacity: light }
     }
     :ended(_) if is_flock_recalled => flock_recalled

@@ -2,15 +2,15 @@
 // begun again and again from a link, so each beginning has an id of its own.
 import json { Json }
 
-import ./round { Pace }
+import ./look { Look }
 import ./vigil { Vigil, sky_count }
 
 // A vigil as the browser stores it. `has_had_look` says whether the moon has come out, in any tab,
 // on the sky after the last verdict.
-pub data Bookmark { id: Text, vigil: Vigil, pace: Pace, has_had_look: Bool = false }
+pub data Bookmark { id: Text, vigil: Vigil, look: Look, has_had_look: Bool = false }
   where vigil.finds.size < sky_count
 
-pub Bookmark is Json
+pub Bookmark is Json { look as "pace" }
 
 // A vigil as one tab plays it.
 pub data Sitting {

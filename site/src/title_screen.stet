@@ -1,7 +1,7 @@
 // The story above the demo, and the way in below it.
 import ./game
 import ./link
-import ./look_picker { PacePicker }
+import ./look_picker { LookPicker }
 import ./saved
 import ./vigil { sky_count }
 import ./vigil_offer { VigilButton, VigilNote }
@@ -45,7 +45,7 @@ pub view Invitation() {
         <p id="played">"{bookmark.vigil.finds.size} of {sky_count} played"</p>
       </div>
     }
-    <PacePicker/>
+    <LookPicker/>
     <div class="buttons">
       <button
         class.primary={@main == :night}

@@ -9,7 +9,7 @@ import ./route
 
 with test_tabs
 
-test "the chosen pace is remembered, and sets the length of the look" {
+test "the chosen look is remembered, and sets how long the moon stays out" {
   tab = open_game()
   expect tab.attribute("Look 6 s", "aria-pressed") == "true"
   tab.click("Glance 3 s")
@@ -30,7 +30,7 @@ test "drawing over the demo doesn't touch the game" {
   expect tab.is_visible("I can’t find it") and lanterns(tab) == 3
 }
 
-test "a night keeps its pace when another tab changes the setting" {
+test "a night keeps its look when another tab changes the setting" {
   tab = open_game()
   click_and_wait_for_moon(tab, "Begin")
   tab.store(:local, "magpie-bridge.settings", `{"pace":"glance"}`)

@@ -4,7 +4,7 @@ import json { Json }
 import random
 
 import ./bridge { Bend }
-import ./night { NightNumber }
+import ./series_number { SeriesNumber }
 import ./sky { Sky }
 
 pub const sky_count = 16
@@ -38,12 +38,12 @@ pub fn Reading.is_possible(self) -> Bool {
 }
 
 // `finds` says of each sky so far whether its bridge was found.
-pub type Vigil { pub readonly number: NightNumber, pub readonly finds: List<Bool> }
+pub type Vigil { pub readonly number: SeriesNumber, pub readonly finds: List<Bool> }
   claim @finds.size <= sky_count
 
 pub Vigil is Json
 
-pub fn Vigil.new(number: NightNumber) -> Vigil {
+pub fn Vigil.new(number: SeriesNumber) -> Vigil {
   claim result.number == number and result.finds.is_empty()
 
   Vigil { number, finds: [] }
@@ -88,7 +88,7 @@ pub fn Vigil.deal(self) -> Sky? {
 }
 
 // Each place and bend has a stream of its own, past the 21 that the night of this number uses.
-fn deal_sky(number: NightNumber, place: Int, bend: Bend) -> Sky {
+fn deal_sky(number: SeriesNumber, place: Int, bend: Bend) -> Sky {
   var rng = random.stream(number, 100 * place + bend)
   sky.deal(bend, edit rng)
 }

@@ -5,7 +5,7 @@ import ./night { Night }
 import ./verdict { Verdict }
 
 // F is a find, and M is a miss.
-fn played(verdicts: Str, number: NightNumber = 7) -> Vigil {
+fn played(verdicts: Str, number: SeriesNumber = 7) -> Vigil {
   var vigil = Vigil(number)
   for letter in verdicts.bytes { vigil.record(letter == 'F') }
   vigil
@@ -84,7 +84,7 @@ test "a reading counts as possible just when some vigil gives it" {
 }
 
 // Every sky of a vigil, in a few characters each.
-fn fingerprints(verdicts: Str, number: NightNumber = 7) -> List<Text> {
+fn fingerprints(verdicts: Str, number: SeriesNumber = 7) -> List<Text> {
   List.filled_by(verdicts.size, i => fingerprint(played(verdicts[..i], number: number).deal()))
 }
 

@@ -2,24 +2,24 @@
 import locale
 
 import ./dawn { Dawn }
-import ./round { Pace }
+import ./look { Look }
 import ./saved
 import ./sitting { Sitting }
 import ./vigil { Reading, Vigil, sky_count }
 
-pub view VigilDawn(sitting: Sitting, pace: Pace) {
+pub view VigilDawn(sitting: Sitting, look: Look) {
   vigil = sitting.vigil
   reading = vigil.reading() else panic("the dawn comes after the last verdict")
   found = vigil.finds.count(is_found => is_found)
 
   <Dawn
     series={:vigil(sitting)}
-    pace={pace}
+    look={look}
     title={headline(reading)}
-    summary="You found {found} of {sky_count} bridges, with a {pace.seconds}-second look."
+    summary="You found {found} of {sky_count} bridges, with a {look.seconds}-second look."
   >
     <Chart vigil={vigil} reading={reading}/>
-    <Readings sitting={sitting} pace={pace}/>
+    <Readings sitting={sitting} look={look}/>
   </Dawn>
 }
 
@@ -80,14 +80,14 @@ view Mark(is_found: Bool) {
   }
 }
 
-view Readings(sitting: Sitting, pace: Pace) {
-  live entries = saved.history_at(pace)
+view Readings(sitting: Sitting, look: Look) {
+  live entries = saved.history_at(look)
 
   <div class="history">
     if not sitting.was_kept {
       <p id="not-kept">"You’ve seen these skies before, so this reading isn’t kept."</p>
     }
-    <h2 id="history">"Your vigils with a {pace.seconds}-second look"</h2>
+    <h2 id="history">"Your vigils with a {look.seconds}-second look"</h2>
     if @entries.is_empty() {
       <p>"None has been kept yet."</p>
     } else {
