@@ -1,7 +1,3 @@
-import random
-
-import ./bends { each_bend }
-
 fn bird(x: Int, y: Int, heading: Int) -> Bird { Bird { at: Point { x, y }, heading } }
 
 // A bend of 20 allows 15 degrees either way, and a bend of 80 allows 45.
@@ -57,15 +53,4 @@ test "one bird that's missing or turned breaks a bridge" {
   expect not is_bridge(birds, 40)
   _ = birds.remove(at)
   expect not is_bridge(birds, 40)
-}
-
-test "walks find bridges of every bend, flying both ways" {
-  bend = each_bend()
-  var rng = random.new(bend), bridges = List<List<Bird>>()
-  for _ in 0..30_000 {
-    if wander(bend, edit rng) is some(birds) { bridges.push(birds) }
-  }
-
-  expect bridges.count(birds => birds[0].at.x <= shore) >= 25
-  expect bridges.count(birds => birds[0].at.x >= river_width - shore) >= 25
 }

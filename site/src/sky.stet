@@ -6,6 +6,7 @@ import ./flock { Bird, has_no_hole, is_spread_out }
 import ./geometry { Point, angle_between }
 import ./rivals { has_no_rival }
 import ./spacing { blends_in }
+import ./walk
 
 // How many flocks are scattered around one bridge, before giving up on it.
 const most_flocks = 12
@@ -30,7 +31,7 @@ pub fn deal(bend: Bend, edit rng: Rng) -> Sky {
 fn try_dealing(bend: Bend, edit rng: Rng) -> Sky? {
   claim if result is some(sky) { sky.bend == bend }
 
-  proposed = bridge.propose(bend, edit rng)
+  proposed = walk.propose(bend, edit rng)
   span = proposed.size
 
   // Scattering is the slow part, so don't begin it for a bridge that has a short cut of its own.

@@ -46,7 +46,7 @@ fn vigil_of(run: Int) -> Vigil {
   Vigil { number: 7, finds: List.filled_by(16, i => (run >> i) & 1 == 1) }
 }
 
-// This follows the ticket's words, and shares no code with the rules.
+// This follows README.md's words, and shares no code with the rules.
 fn modeled_words(finds: [Bool]) -> Text {
   var bends: List<Int> = [30], has_missed = false
   for i, is_found in finds {
