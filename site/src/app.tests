@@ -1,11 +1,11 @@
 import test_tabs { BrowserTab, TestColor, css, role, wait }
 
 import ./geometry { Point }
+import ./helpers/runs { night_sky_after }
 import ./player {
   canvas, click_and_wait_for_moon, colors_at, detail, drag_through, frame_of, headline, lanterns,
-  open_game, sky_after, start_game, trace_through,
+  open_game, start_game, trace_through,
 }
-
 import ./route
 import ./sky { Sky }
 
@@ -16,7 +16,7 @@ const tracing = "Trace the bridge from bank to bank."
 
 test "every bird is painted in its place, with its tail behind it" {
   tab = start_game()
-  birds = sky_after([]).birds
+  birds = night_sky_after("").birds
   tails = birds.map(bird => bird.at.moved(-25.0, F64(bird.heading)))
   beside = birds.map(bird => bird.at.moved(25.0, F64(bird.heading) + 70.0))
   expect colors_at(tab, birds.map(bird => bird.at.moved(8.0, F64(bird.heading))))
@@ -27,7 +27,7 @@ test "every bird is painted in its place, with its tail behind it" {
 
 test "the flock shows only during the look" {
   tab = open_game()
-  birds = sky_after([]).birds[..30].map(bird => bird.at)
+  birds = night_sky_after("").birds[..30].map(bird => bird.at)
   tab.click("Begin")
   wait(600ms)
   expect detail(tab) == "This bridge bends about 20° at every bird."
@@ -40,7 +40,7 @@ test "the flock shows only during the look" {
 
 test "nothing that's pressed in the dark brings back the look" {
   tab = start_game()
-  birds = sky_after([]).birds[30..60].map(bird => bird.at)
+  birds = night_sky_after("").birds[30..60].map(bird => bird.at)
   wait(6s)
   empty_sky = colors_at(tab, birds)
   trace_through(tab, [Point { x: -100, y: 0 }, Point { x: -100, y: 100 }])
@@ -57,7 +57,7 @@ test "nothing that's pressed in the dark brings back the look" {
 
 test "tracing the bridge leads on to a sharper one" {
   tab = start_game()
-  path = sky_after([]).path()
+  path = night_sky_after("").path()
   trace_through(tab, path)
   expect headline(tab) == holds
   expect detail(tab) == "You followed {path.size} of its {path.size} birds."
@@ -68,7 +68,7 @@ test "tracing the bridge leads on to a sharper one" {
 
   // This one is traced backward, and from memory.
   wait(7s)
-  trace_through(tab, sky_after([true]).path().reversed())
+  trace_through(tab, night_sky_after("F").path().reversed())
   expect headline(tab) == holds and lanterns(tab) == 3
 }
 
@@ -82,7 +82,7 @@ test "a wrong line costs a lantern, and the same bend is tried again" {
   wait(3s)
   expect colors_at(tab, [Point { x: 0, y: 400 }]).all(color => color.r > 220 and color.g < 90)
   click_and_wait_for_moon(tab, "Try another at 20°")
-  trace_through(tab, sky_after([false]).path())
+  trace_through(tab, night_sky_after("M").path())
   expect headline(tab) == holds
 }
 
@@ -96,12 +96,12 @@ test "a lap outside the river follows no bird, and a drag from star to star stil
   tab = start_game()
   corners = [(-10, -10), (1410, -10), (1410, 850), (-10, 850), (-10, -10)]
   trace_through(tab, corners.map(((x, y)) => Point { x, y }))
-  expect detail(tab) == "You followed 0 of its {sky_after([]).span} birds, which is too few."
+  expect detail(tab) == "You followed 0 of its {night_sky_after("").span} birds, which is too few."
   expect lanterns(tab) == 2
 
   wait(1s)
   click_and_wait_for_moon(tab, "Try another at 20°")
-  birds = sky_after([false]).path().sorted_by(bird => bird.x)
+  birds = night_sky_after("M").path().sorted_by(bird => bird.x)
   drag: List<Point> = [route.weaver_home] + birds + [route.cowherd_home]
   trace_through(tab, drag)
   expect headline(tab) == holds
@@ -115,7 +115,7 @@ test "giving up twice in a hurry costs one lantern, and doesn't skip the answer"
 
 test "a thread can be left, and carried on from either end" {
   tab = start_game()
-  path = sky_after([]).path()
+  path = night_sky_after("").path()
   trace_through(tab, path[6..])
   wait(200ms)
   expect headline(tab) == tracing
@@ -127,7 +127,7 @@ test "a thread can be left, and carried on from either end" {
 
 test "a false start can be cleared, and most of a bridge is enough" {
   tab = start_game()
-  path = sky_after([]).path()
+  path = night_sky_after("").path()
   trace_through(tab, [Point { x: 200, y: 0 }, Point { x: 1200, y: 0 }, Point { x: 1200, y: 840 }])
   tab.click("Start over")
   trace_through(tab, path[3..])
@@ -137,7 +137,7 @@ test "a false start can be cleared, and most of a bridge is enough" {
 
 test "a pointer that's down before the moon comes out still traces" {
   tab = open_game()
-  path = sky_after([]).path()
+  path = night_sky_after("").path()
   tab.click("Begin")
   wait(400ms)
   drag_through(tab, [path[0]])
@@ -154,7 +154,7 @@ test "a pointer that's down before the moon comes out still traces" {
 test "on a phone, a second finger is ignored and an interrupted touch isn't judged" {
   tab = open_game(390, 800)
   click_and_wait_for_moon(tab, "Begin")
-  places = sky_after([]).path().map(bird => frame_of(tab).to_window(bird))
+  places = night_sky_after("").path().map(bird => frame_of(tab).to_window(bird))
   tab.finger_down(canvas(), places[0].0, places[0].1)
   tab.finger_down(canvas(), 30.0, 400.0, finger: 2)
   tab.finger_move(canvas(), 360.0, 400.0, finger: 2)
@@ -180,7 +180,7 @@ fn is_golden(color: TestColor) -> Bool { color.r > 200 and color.r > color.b + 1
 
 test "after a find, only the bridge is left, and the stars meet on it" {
   tab = start_game()
-  sky = sky_after([])
+  sky = night_sky_after("")
   path = sky.path()
   homes = [route.weaver_home, route.cowherd_home]
   between_birds = [1, 2, path.size - 2].map(i => path[i].toward(path[i + 1], 0.5))
@@ -200,7 +200,7 @@ test "after a find, only the bridge is left, and the stars meet on it" {
 
 test "after a miss, the bridge is shown and the stars stay apart" {
   tab = start_game()
-  path = sky_after([]).path()
+  path = night_sky_after("").path()
   tab.click("I can’t find it")
   wait(6s)
   expect colors_at(tab, [route.weaver_home, route.cowherd_home]).all(is_white)
@@ -211,14 +211,14 @@ test "the flock can be called back after a verdict, and still scatters from the 
   tab = start_game()
   tab.click("I can’t find it")
   wait(6s)
-  expect not shows_others(tab, sky_after([]))
+  expect not shows_others(tab, night_sky_after(""))
   tab.click("Show the flock")
   wait(200ms)
-  expect shows_others(tab, sky_after([])) and tab.is_visible("Hide the flock")
+  expect shows_others(tab, night_sky_after("")) and tab.is_visible("Hide the flock")
   click_and_wait_for_moon(tab, "Try another at 20°")
   tab.click("I can’t find it")
   wait(6s)
-  expect not shows_others(tab, sky_after([false]))
+  expect not shows_others(tab, night_sky_after("M"))
 }
 
 fn shows_others(tab: BrowserTab, sky: Sky) -> Bool {

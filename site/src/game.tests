@@ -1,9 +1,10 @@
 // These play vigils, from the title to the dawn.
 import test_tabs { css, wait }
 
+import ./helpers/runs { vigil_sky_after }
 import ./player {
   click_and_wait_for_moon, colors_at, detail, go_on, headline, main_button, open_game, play_night,
-  play_vigil, progress, trace_through, vigil_sky_after,
+  play_vigil, progress, trace_through,
 }
 
 with test_tabs
@@ -69,7 +70,7 @@ test "the title and a night's dawn offer a vigil, and say what it is" {
   expect not tab.is_visible("Leave")
   go_on(tab)
   wait(2s)
-  play_night(tab, [false; 2])
+  play_night(tab, "MM")
   expect tab.is_visible(note)
   tab.click("Keep a vigil")
   expect progress(tab) == "30° 1 of 16" and tab.address() == "/"

@@ -2,10 +2,11 @@
 import json
 import test_tabs { BrowserTab, css, wait }
 
+import ./helpers/runs { finds_in, vigil_sky_after }
 import ./history { History }
 import ./player {
   chosen, click_and_wait_for_moon, expect_look, go_on, headline, main_button, open_game, play_night,
-  play_on, play_vigil, progress, trace_through, vigil_sky_after,
+  play_on, play_vigil, progress, trace_through,
 }
 
 with test_tabs
@@ -24,7 +25,7 @@ pub fn offered(tab: BrowserTab) -> Text {
 // Vigil 7 with a 3-second look, as the page stores it. Earlier versions said nothing of the look.
 pub fn stored_vigil(verdicts: Str, has_had_look: Bool? = none) -> Text {
   look = if has_had_look is some(has) { ",\"has_had_look\":{has}" } else { "" }
-  finds = json.encode(verdicts.bytes.map(letter => letter == 'F'))
+  finds = json.encode(finds_in(verdicts))
   "\{\"bookmark\":\{\"id\":\"a\",\"vigil\":\{\"number\":7,\"finds\":{finds}},\"pace\":\"glance\"{look}}}"
 }
 
@@ -100,7 +101,7 @@ test "a night leaves the remembered vigil alone, and another vigil replaces it" 
   tab = open_remembering("FFFMM", link: "/?night=7")
   expect main_button(tab) == ["Begin"] and offered(tab) == "5 of 16 played"
   click_and_wait_for_moon(tab, "Begin")
-  play_night(tab, [true, false, false, false])
+  play_night(tab, "FMMM")
   expect tab.is_visible("Another night") and tab.stored(:local, key) == stored_vigil("FFFMM")
   tab.visit("/")
   expect offered(tab) == "5 of 16 played"
@@ -122,7 +123,7 @@ test "keeping a vigil at a night's dawn replaces the remembered one without aski
   tab.visit("/?night=7")
   expect offered(tab) == "2 of 16 played"
   click_and_wait_for_moon(tab, "Begin")
-  play_night(tab, [false; 3])
+  play_night(tab, "MMM")
   expect tab.is_visible("Another night") and not tab.is_visible(offer)
   tab.click("Keep a vigil")
   tab.reload()

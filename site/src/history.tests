@@ -1,13 +1,10 @@
 import random
 
+import ./helpers/runs { vigil_after }
+
 fn day(number: Int) -> Date { Date.of(2027, 1, number) else panic("it's a day in January") }
 
-// The first `finds` skies are found, and the rest are missed.
-fn played(number: SeriesNumber, finds: Int = 0, skies: Int = 16) -> Vigil {
-  var vigil = Vigil(number)
-  for i in 0..skies { vigil.record(i < finds) }
-  vigil
-}
+fn all_missed(number: SeriesNumber) -> Vigil { vigil_after("M".repeat(16), number: number) }
 
 fn numbers_at(history: History, look: Look) -> List<Int> {
   history.at(look).map(entry => Int(entry.number))
@@ -15,8 +12,8 @@ fn numbers_at(history: History, look: Look) -> List<Int> {
 
 test "each look has its own latest ten, oldest first" {
   var history = History()
-  for number in 1..=11 { expect history.keep(played(number), :look, day(number)) }
-  expect history.keep(played(12, finds: 16), :glance, day(12))
+  for number in 1..=11 { expect history.keep(all_missed(number), :look, day(number)) }
+  expect history.keep(vigil_after("F".repeat(16), number: 12), :glance, day(12))
   expect numbers_at(history, :look) == [2, 3, 4, 5, 6, 7, 8, 9, 10, 11]
   reading = Reading { degrees: 80, wording: :or_beyond }
   expect history.at(:glance) == [Entry { number: 12, look: :glance, reading, date: day(12) }]
@@ -26,10 +23,10 @@ test "each look has its own latest ten, oldest first" {
 
 test "a vigil isn't kept if it's unfinished, or its number is in any look's history" {
   var history = History()
-  expect history.keep(played(7), :look, day(1))
+  expect history.keep(all_missed(7), :look, day(1))
   before = copy history
-  expect not history.keep(played(8, skies: 15), :look, day(2))
-  expect not history.keep(played(7, finds: 16), each(Look.all), day(2))
+  expect not history.keep(vigil_after("M".repeat(15), number: 8), :look, day(2))
+  expect not history.keep(vigil_after("F".repeat(16), number: 7), each(Look.all), day(2))
   expect history == before
 }
 
@@ -39,7 +36,7 @@ test "a history keeps what a plain model does, whatever the order of the dates" 
   for _ in 0..60 {
     (number, which) = (rng.below(40), min(rng.below(5), 2))
     is_new = not model.any(numbers => numbers.has(number))
-    expect history.keep(played(number), Look.all[which], day(1 + rng.below(31))) == is_new
+    expect history.keep(all_missed(number), Look.all[which], day(1 + rng.below(31))) == is_new
     if is_new { model[which].push(number) }
     if model[which].size > 10 { _ = model[which].remove(0) }
     expect Look.all.map(look => numbers_at(history, look)) == model

@@ -4,9 +4,9 @@ import test_tabs { BrowserTab, css, wait }
 
 import ./geometry { Point }
 import ./going_on { key, offer, open_remembering, stored_vigil }
+import ./helpers/runs { night_sky_after, vigil_sky_after }
 import ./player {
-  canvas, click_and_wait_for_moon, detail, frame_of, go_on, headline, open_game, sky_after,
-  trace_through, vigil_sky_after,
+  canvas, click_and_wait_for_moon, detail, frame_of, go_on, headline, open_game, trace_through,
 }
 
 with test_tabs
@@ -23,7 +23,7 @@ test "on a phone that's on its side, a tapped bridge can be crossed without scro
   tab = open_game(640, 360, link: "/?night=7&look=3")
   click_and_wait_for_moon(tab, "Begin")
   frame = frame_of(tab)
-  for bird in sky_after([]).path() {
+  for bird in night_sky_after("").path() {
     (x, y) = frame.to_window(bird)
     tab.finger_down(canvas(), x, y)
     tab.finger_up()

@@ -1,8 +1,9 @@
 import test_tabs { BrowserTab, css }
 
+import ./helpers/runs { night_sky_after, vigil_sky_after }
 import ./player {
   chosen, click_and_wait_for_moon, expect_look, go_on, headline, main_button, open_game, play_night,
-  play_vigil, progress, sky_after, trace_through, vigil_sky_after,
+  play_vigil, progress, trace_through,
 }
 
 with test_tabs
@@ -68,7 +69,7 @@ test "a bad look is ignored, and the link's night still counts" {
   expect chosen(tab) == ["Glance 3 s"]
   tab.click("Begin")
   expect_look(tab, 3s)
-  trace_through(tab, sky_after([]).path())
+  trace_through(tab, night_sky_after("").path())
   expect headline(tab) == holds
 }
 
@@ -88,7 +89,7 @@ test "a vigil's number isn't a night's, and isn't used after that night's dawn" 
   set_time_limit(120s)
   tab = open_game(320, 568, link: "/?vigil=7")
   click_and_wait_for_moon(tab, "Begin")
-  play_night(tab, [false; 3])
+  play_night(tab, "MMM")
   tab.click("Share these skies")
   expect tab.copied()?.contains("/?night=") == true and tab.copied()?.contains("=7&") == false
   click_and_wait_for_moon(tab, "Keep a vigil")

@@ -1,12 +1,7 @@
-// F is a find, and M is a miss.
-fn played(verdicts: Str, number: SeriesNumber = 7) -> Vigil {
-  var vigil = Vigil(number)
-  for letter in verdicts.bytes { vigil.record(letter == 'F') }
-  vigil
-}
+import ./helpers/runs { finds_in, vigil_after }
 
 fn sitting_after(verdicts: Str, id: Str = "first") -> Sitting {
-  Sitting { id, vigil: played(verdicts) }
+  Sitting { id, vigil: vigil_after(verdicts) }
 }
 
 fn memory_of(verdicts: Str) -> Memory {
@@ -18,11 +13,12 @@ fn memory_of(verdicts: Str) -> Memory {
 test "a vigil that's read back before every sky is the same as an unbroken one, and is then forgotten" {
   verdicts = "FFFMMFMFFMMFMFMF"
   var text = json.encode(Memory.of_new_vigil("first", 7, :glance))
-  for i, letter in verdicts.bytes {
+  for i, is_found in finds_in(verdicts) {
     var memory = json.decode<Memory>(text)
-    expect memory.bookmark == Bookmark { id: "first", vigil: played(verdicts[..i]), look: :glance }
+    expect memory.bookmark
+      == Bookmark { id: "first", vigil: vigil_after(verdicts[..i]), look: :glance }
     var sitting = memory.bookmark?.resume() else panic("it's remembered")
-    sitting.vigil.record(letter == 'F')
+    sitting.vigil.record(is_found)
     memory.follow(sitting)
     text = json.encode(memory)
   }
@@ -86,5 +82,5 @@ test "a look brings with it the verdicts that couldn't be stored" {
   var memory = memory_of("F")
   expect memory.take_look(sitting_after("F")) and memory.take_look(sitting_after("FMM"))
   expect memory.bookmark
-    == Bookmark { id: "first", vigil: played("FMM"), look: :glance, has_had_look: true }
+    == Bookmark { id: "first", vigil: vigil_after("FMM"), look: :glance, has_had_look: true }
 }

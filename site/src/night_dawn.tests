@@ -1,7 +1,8 @@
 import test_tabs { css, wait }
 
+import ./helpers/runs { night_sky_after }
 import ./player {
-  chosen, click_and_wait_for_moon, detail, lanterns, open_game, play_night, sky_after, start_game,
+  chosen, click_and_wait_for_moon, detail, lanterns, open_game, play_night, start_game,
 }
 
 with test_tabs
@@ -9,14 +10,14 @@ with test_tabs
 test "the dawn shows each bridge of the night, and where the eye stopped" {
   set_time_limit(120s)
   tab = start_game()
-  finds = [true, false, true, false, false]
-  play_night(tab, finds)
+  verdicts = "FMFMM"
+  play_night(tab, verdicts)
   expect tab.texts(css("h1")) == ["Your eye joined bends up to 30°"]
   expect tab.texts(css("#summary")) == ["You found 2 of 5 bridges, and lost the thread at 40°."]
   expect tab.texts(css("#best")) == ["Your best with a 6-second look is 30°."]
   expect tab.texts(css("li"))
     == ["20° found", "30° missed", "30° found", "40° missed", "40° missed"]
-  third = sky_after(finds[..2]).path().map(at => "{at.x},{at.y}").join(" ")
+  third = night_sky_after(verdicts[..2]).path().map(at => "{at.x},{at.y}").join(" ")
   expect tab.attribute(css("li:nth-child(3) polyline"), "points") == third
 
   tab.resize(360, 640)
@@ -26,7 +27,7 @@ test "the dawn shows each bridge of the night, and where the eye stopped" {
 test "seven bridges in a row is a perfect night" {
   set_time_limit(5m)
   tab = start_game()
-  play_night(tab, [true; 7])
+  play_night(tab, "FFFFFFF")
   expect tab.texts(css("h1")) == ["Your eye joined every bend"]
   expect tab.texts(css("#summary")) == ["You found 7 of 7 bridges, right up to 80°."]
 }
@@ -34,7 +35,7 @@ test "seven bridges in a row is a perfect night" {
 test "a night with no finds gets a hint, can be shared, and leads to a fresh one" {
   set_time_limit(120s)
   tab = start_game()
-  play_night(tab, [false; 3])
+  play_night(tab, "MMM")
   expect tab.texts(css("h1")) == ["The stars didn’t meet tonight"] and tab.count(css("#best")) == 0
   expect tab.has_text(css("#summary"), "A longer look helps too.")
   tab.click("Share these skies")
@@ -56,7 +57,7 @@ test "a worse night leaves the best alone, and each look has its own" {
   tab.store(:local, "magpie-bridge.bests", `{"bends":{"look":60}}`)
   tab.click(look)
   click_and_wait_for_moon(tab, "Begin")
-  play_night(tab, [true, false, false, false])
+  play_night(tab, "FMMM")
   expect tab.texts(css("#best")) == [expected]
 }
 
@@ -64,7 +65,7 @@ test "a night that reaches 80 degrees joins every bend, even with two misses on 
   set_time_limit(5m)
   tab = open_game(link: "/?night=7&look=3")
   click_and_wait_for_moon(tab, "Begin")
-  play_night(tab, [false, true, true, true, true, true, true, false, true])
+  play_night(tab, "MFFFFFFMF")
   expect tab.texts(css("h1")) == ["Your eye joined every bend"]
   expect tab.texts(css("#summary")) == ["You found 7 of 9 bridges, right up to 80°."]
   expect tab.texts(css("#best")) == ["Your best with a 3-second look is 80°."]
@@ -79,7 +80,7 @@ test "settings and bests that are garbled count as none" {
   expect chosen(tab) == ["Look 6 s"]
   click_and_wait_for_moon(tab, "Begin")
   expect tab.is_visible("Mute")
-  play_night(tab, [true, false, false, false])
+  play_night(tab, "FMMM")
   expect tab.texts(css("#summary")) == ["You found 1 of 4 bridges, and lost the thread at 30°."]
   expect tab.texts(css("#best")) == ["Your best with a 6-second look is 20°."]
 }

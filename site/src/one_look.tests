@@ -3,9 +3,10 @@ import random
 import test_tabs { BrowserTab, becomes_true, css, wait }
 
 import ./going_on { kept_numbers, key, offer, offered, open_phone, open_remembering, stored_vigil }
+import ./helpers/runs { vigil_sky_after }
 import ./player {
   canvas, colors_at, detail, expect_look, go_on, headline, open_game, play_on, progress,
-  trace_through, vigil_sky_after,
+  trace_through,
 }
 
 with test_tabs

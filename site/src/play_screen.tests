@@ -1,8 +1,9 @@
 import test_tabs { BrowserTab, css, wait }
 
 import ./geometry { Point }
+import ./helpers/runs { night_sky_after }
 import ./player {
-  click_and_wait_for_moon, headline, lanterns, open_game, sky_after, start_game, trace_through,
+  click_and_wait_for_moon, headline, lanterns, open_game, start_game, trace_through,
 }
 
 with test_tabs
@@ -34,7 +35,7 @@ test "the moon is full before the look, half gone halfway through, and new after
 test "on a phone, a second tap on Start over doesn't give up" {
   tab = open_game(390, 800)
   click_and_wait_for_moon(tab, "Begin")
-  trace_through(tab, sky_after([]).path()[..4])
+  trace_through(tab, night_sky_after("").path()[..4])
   place = tab.bounding_box("Start over")
   tab.click("Start over")
   expect tab.bounding_box("Start over") == place and tab.is_disabled("Start over")
@@ -57,7 +58,7 @@ test "a link with a night that can't be read still gives a game" {
 // listening.
 test "muting cuts off the notes that are still to come, whichever tab it's done in" {
   tab = start_game()
-  trace_through(tab, sky_after([]).path())
+  trace_through(tab, night_sky_after("").path())
   if each(true, false) {
     tab.click("Mute")
   } else {

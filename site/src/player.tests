@@ -3,10 +3,7 @@ import test_tabs { BrowserTab, css, open_blank_tab, wait }
 
 import ./frame { Box, Frame }
 import ./geometry { Point }
-import ./night { Night }
-import ./sky { Sky }
-import ./verdict { Verdict }
-import ./vigil { Vigil }
+import ./helpers/runs { finds_in, night_sky_after, vigil_sky_after }
 
 pub fn canvas() -> Text { css("canvas") }
 
@@ -29,19 +26,6 @@ pub fn start_game() -> BrowserTab {
 pub fn click_and_wait_for_moon(tab: BrowserTab, button: Str) {
   tab.click(button)
   wait(2s)
-}
-
-// The sky that follows these finds and misses.
-pub fn sky_after(finds: [Bool]) -> Sky {
-  var night = Night(7)
-  for is_found in finds {
-    night.record(
-      Verdict { outcome: if is_found { :found } else { :wandered }, touched: 0, span: 0 },
-      [],
-    )
-  }
-
-  night.deal() else panic("the night is over")
 }
 
 pub fn frame_of(tab: BrowserTab) -> Frame {
@@ -80,10 +64,10 @@ pub fn detail(tab: BrowserTab) -> Text { tab.texts(css(".prompt span")).join("")
 pub fn lanterns(tab: BrowserTab) -> Int { tab.count(css(".lantern.lit")) }
 
 // Plays on from a first sky that's in moonlight, until the dawn.
-pub fn play_night(tab: BrowserTab, finds: [Bool]) {
-  for i, is_found in finds {
+pub fn play_night(tab: BrowserTab, verdicts: Str) {
+  for i, is_found in finds_in(verdicts) {
     if is_found {
-      trace_through(tab, sky_after(finds[..i]).path())
+      trace_through(tab, night_sky_after(verdicts[..i]).path())
     } else {
       tab.click("I can’t find it")
     }
@@ -106,13 +90,6 @@ pub fn expect_look(tab: BrowserTab, length: Duration) {
   expect headline(tab) == "The moon has gone."
 }
 
-// The sky of vigil 7 that follows these verdicts, where F is a find and M is a miss.
-pub fn vigil_sky_after(verdicts: Str) -> Sky {
-  var vigil = Vigil(7)
-  for letter in verdicts.bytes { vigil.record(letter == 'F') }
-  vigil.deal() else panic("the vigil is over")
-}
-
 pub fn progress(tab: BrowserTab) -> Text { tab.texts(css(".progress")).join("") }
 
 // Begins a vigil, and stops at the last of these verdicts. Returns what the bar said of each sky.
@@ -126,11 +103,11 @@ pub fn play_vigil(tab: BrowserTab, verdicts: Str) -> List<Text> {
 // The same, from the sky that's just been dealt after the `earlier` verdicts.
 pub fn play_on(tab: BrowserTab, earlier: Str, verdicts: Str) -> List<Text> {
   var bars = List<Text>()
-  for i, letter in verdicts.bytes {
+  for i, is_found in finds_in(verdicts) {
     if i > 0 { go_on(tab) }
     wait(1500ms)
     bars.push(progress(tab))
-    if letter == 'F' {
+    if is_found {
       trace_through(tab, vigil_sky_after("{earlier}{verdicts[..i]}").path())
     } else {
       tab.click("I can’t find it")

@@ -125,7 +125,7 @@ test "a night leaves the history alone, even with a vigil's number" {
   tab = open_game()
   tab.store(:local, key, history_of(7))
   click_and_wait_for_moon(tab, "Begin")
-  play_night(tab, [true, false, false, false])
+  play_night(tab, "FMMM")
   expect tab.is_visible(css("#best")) and tab.stored(:local, key) == history_of(7)
 }
 

@@ -2,14 +2,8 @@ import math
 import random
 import tasks
 
-import ./bends { each_bend }
 import ./flock { river_length, river_width }
-
-fn skies(bend: Bend, count: Size) -> List<Sky> {
-  var rng = random.new(bend), dealt = List<Sky>()
-  for _ in 0..count { dealt.push(deal(bend, edit rng)) }
-  dealt
-}
+import ./helpers/skies { each_bend, skies }
 
 test "a seed always deals the same sky, and the next deal is different" {
   expect skies(40, 2) == skies(40, 2)

@@ -1,10 +1,10 @@
 import random
 import test_tabs { BrowserTab, wait }
 
-import ./night { Night }
+import ./helpers/runs { night_sky_after }
 import ./player {
   canvas, click_and_wait_for_moon, colors_at, detail, drag_through, frame_of, headline, lanterns,
-  open_game, sky_after, start_game, trace_through,
+  open_game, start_game, trace_through,
 }
 
 with test_tabs
@@ -46,7 +46,7 @@ test "a sky can be played with the keyboard alone" {
   tab.press("enter")
   expect headline(tab) == tracing and lanterns(tab) == 3
 
-  for bird in sky_after([]).path() {
+  for bird in night_sky_after("").path() {
     needle = steer(tab, needle, bird)
     tab.press("space")
   }
@@ -71,7 +71,7 @@ test "with less motion, the demo holds still and the other birds don't fly" {
   expect colors_at(tab, probes) == still
 
   click_and_wait_for_moon(tab, "Begin")
-  sky = sky_after([])
+  sky = night_sky_after("")
   tab.click("I can’t find it")
   wait(3400ms)
   heads = sky.birds[sky.span..sky.span + 10].map(bird => bird.at.moved(18.0, F64(bird.heading)))
@@ -80,7 +80,7 @@ test "with less motion, the demo holds still and the other birds don't fly" {
 
 test "a window that's resized in the middle of a trace keeps the thread in its place" {
   tab = start_game()
-  path = sky_after([]).path()
+  path = night_sky_after("").path()
   trace_through(tab, path[..10])
   tab.resize(500, 900)
   wait(400ms)
@@ -109,7 +109,7 @@ fn from_left(path: [Point]) -> List<Point> {
 // A night whose first bridge has its last two birds both at the right bank, and that bridge.
 fn night_with_two_birds_ashore() -> (Int, List<Point>) {
   for night in 7..100 {
-    path = from_left(Night(night).deal()?.path() else continue)
+    path = from_left(night_sky_after("", number: night).path())
     if path[path.size - 2].x >= 1322 { return (night, path) }
   }
 
@@ -175,7 +175,7 @@ test "no run of taps and ties gives a verdict, in moonlight or in the dark" {
 
 test "a drag that finishes a tapped thread is judged at once" {
   tab = start_game()
-  path = sky_after([]).path()
+  path = night_sky_after("").path()
   for bird in path[..path.size / 2] { trace_through(tab, [bird]) }
   drag_through(tab, path[path.size / 2..])
   expect headline(tab) == across
@@ -194,7 +194,7 @@ test "a press is a drag once it has moved over half a bird's length, even if it 
 
 test "Enter judges a thread that stops short, as Cross here does" {
   tab = start_game()
-  trace_through(tab, sky_after([]).path()[..4])
+  trace_through(tab, night_sky_after("").path()[..4])
   tab.press("enter")
   expect detail(tab).ends_with("which is too few.") and lanterns(tab) == 2
 }
@@ -218,7 +218,7 @@ test "a right click and the first Space lay no thread, and Ctrl+Enter gives no v
 test "a second drag is joined to the first by a straight line, which can stray" {
   tab = open_game(link: "/?night=26&look=12")
   click_and_wait_for_moon(tab, "Begin")
-  path = from_left(Night(26).deal()?.path() else panic("a night has a first sky"))
+  path = from_left(night_sky_after("", number: 26).path())
   trace_through(tab, path[..9])
   expect headline(tab) == tracing
   trace_through(tab, path[9..].reversed())

@@ -1,9 +1,9 @@
 import test_tabs { BrowserTab, TestColor, wait }
 
 import ./geometry { Point }
+import ./helpers/runs { night_sky_after }
 import ./player {
-  canvas, click_and_wait_for_moon, frame_of, headline, lanterns, open_game, sky_after,
-  trace_through,
+  canvas, click_and_wait_for_moon, frame_of, headline, lanterns, open_game, trace_through,
 }
 import ./route
 
@@ -25,7 +25,7 @@ test "the chosen look is remembered, and sets how long the moon stays out" {
 test "drawing over the demo doesn't touch the game" {
   tab = open_game()
   wait(400ms)
-  trace_through(tab, sky_after([]).path()[..3])
+  trace_through(tab, night_sky_after("").path()[..3])
   click_and_wait_for_moon(tab, "Begin")
   expect tab.is_visible("I can’t find it") and lanterns(tab) == 3
 }

@@ -1,9 +1,9 @@
 import random
 
-import ./bends { each_bend }
 import ./bridge { Bend }
 import ./geometry { angle_between }
-import ./night { Night }
+import ./helpers/runs { night_sky_after }
+import ./helpers/skies { each_bend, skies }
 import ./route
 import ./sky
 import ./thread { Thread }
@@ -56,9 +56,7 @@ fn judge_retraced(detour: Int) -> Verdict {
 expect judge_retraced(372).outcome == :found and judge_retraced(384).outcome == :wandered
 
 fn paths(bend: Bend, count: Size) -> List<List<Point>> {
-  var rng = random.new(bend), dealt = List<List<Point>>()
-  for _ in 0..count { dealt.push(sky.deal(bend, edit rng).path()) }
-  dealt
+  skies(bend, count).map(dealt => dealt.path())
 }
 
 test "a shaky hand that follows the bridge finds it, from either end" {
@@ -163,12 +161,7 @@ test "a broad zigzag wins at most one night's last sky in ten" {
   stitches = traced(broad_guess.map(((x, y)) => at(x, y)))
   var wins = 0
   for number in 2048..2848 {
-    var night = Night(number)
-    for _ in 0..6 {
-      night.record(Verdict { outcome: :found, touched: 0, span: 0 }, [])
-    }
-
-    last_sky = night.deal() else panic("the night is over")
+    last_sky = night_sky_after("FFFFFF", number: number)
     if judge(stitches, last_sky.path()).outcome == :found { wins += 1 }
   }
 

@@ -28,10 +28,11 @@ pub fn Reading.words(self) -> Text {
   }
 }
 
-// Whether any vigil has this reading. The last ten skies begin at one of the thirteen bends, from 20
-// to 80, and each list holds the means that ten misses, or ten finds, lead to from those. From 60,
-// say, ten misses lead to 55, 50 and so on down to 20, where they stay, and the mean is 34. A mixed
-// ten has a find, which leads to at least 25. vigil.tests checks all this against every vigil.
+// Whether any vigil has this reading. The last ten skies begin at one of the thirteen bends, from
+// 20 to 80, and each list holds the means that ten misses, or ten finds, lead to from those. From
+// 60, say, ten misses lead to 55, 50 and so on down to 20, where they stay, and the mean is 34. A
+// mixed ten has a find, which leads to at least 25. vigil.tests checks all this against every
+// vigil.
 pub fn Reading.is_possible(self) -> Bool {
   match @wording {
     :or_less => @degrees is 20..=23 | 25 | 28 | 31 | 34 | 38 | 43 | 48 | 53

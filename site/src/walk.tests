@@ -1,6 +1,6 @@
 import random
 
-import ./bends { each_bend }
+import ./helpers/skies { each_bend }
 
 test "walks find bridges of every bend, flying both ways" {
   bend = each_bend()

@@ -2,7 +2,7 @@
 import test_tabs { BrowserTab, TestColor, open_blank_tab, wait }
 
 import ../geometry { Point }
-import ../night { Night }
+import ../helpers/runs { night_sky_after }
 import ../player { canvas, frame_of }
 
 with test_tabs
@@ -18,7 +18,7 @@ const patch = TestColor { r: 246, g: 248, b: 255, a: 255 }
 // At this pixel ratio, it shows if a bird is a twentieth too large.
 const fine = 2.0
 
-fn first_sky(night: Int) -> Sky { Night(night).deal() else panic("a night has a first sky") }
+fn first_sky(night: Int) -> Sky { night_sky_after("", number: night) }
 
 fn spot_on(bird: Bird, ahead: F64, aside: F64) -> Spot {
   (sin, cos) = (F64(bird.heading).to_radians().sin(), F64(bird.heading).to_radians().cos())
