@@ -1,18 +1,16 @@
 import test_tabs { BrowserTab, TestColor, css, role, wait }
 
 import ./geometry { Point }
-import ./helpers/runs { night_sky_after }
-import ./player {
-  canvas, click_and_wait_for_moon, colors_at, detail, drag_through, frame_of, headline, lanterns,
-  open_game, start_game, trace_through,
+import ./helpers/player {
+  click_and_wait_for_moon, drag_through, open_game, start_game, trace_through,
 }
+import ./helpers/runs { night_sky_after }
+import ./helpers/screen { canvas, colors_at, detail, frame_of, headline, lanterns }
+import ./helpers/words { gone, holds, tracing }
 import ./route
 import ./sky { Sky }
 
 with test_tabs
-
-const holds = "The bridge holds, and the stars meet."
-const tracing = "Trace the bridge from bank to bank."
 
 test "every bird is painted in its place, with its tail behind it" {
   tab = start_game()
@@ -35,7 +33,7 @@ test "the flock shows only during the look" {
   wait(6200ms)
   expect headline(tab) == tracing and colors_at(tab, birds) != empty_sky
   wait(1s)
-  expect headline(tab) == "The moon has gone." and colors_at(tab, birds) == empty_sky
+  expect headline(tab) == gone and colors_at(tab, birds) == empty_sky
 }
 
 test "nothing that's pressed in the dark brings back the look" {
@@ -51,7 +49,7 @@ test "nothing that's pressed in the dark brings back the look" {
   tab.resize(900, 620)
   for _ in 0..3 {
     wait(800ms)
-    expect headline(tab) == "The moon has gone." and colors_at(tab, birds) == empty_sky
+    expect headline(tab) == gone and colors_at(tab, birds) == empty_sky
   }
 }
 

@@ -1,19 +1,19 @@
 // These play vigils, from the title to the dawn.
 import test_tabs { css, wait }
 
-import ./helpers/runs { vigil_sky_after }
-import ./player {
-  click_and_wait_for_moon, colors_at, detail, go_on, headline, main_button, open_game, play_night,
-  play_vigil, progress, trace_through,
+import ./helpers/player {
+  click_and_wait_for_moon, move_on, open_game, open_phone, play_night, play_vigil, trace_through,
 }
+import ./helpers/runs { vigil_sky_after }
+import ./helpers/screen { colors_at, detail, headline, main_button, progress }
+import ./helpers/stored { bests_key, settings_key }
+import ./helpers/words { holds, tracing, was_here }
 
 with test_tabs
 
-const holds = "The bridge holds, and the stars meet."
-
 test "giving up sixteen times plays a whole vigil, which can't be left at the last verdict" {
   set_time_limit(5m)
-  tab = open_game(320, 568)
+  tab = open_phone(link: "/?night=7")
   bars = play_vigil(tab, "M".repeat(16))
   expect bars == ["30° 1 of 16", "25° 2 of 16"] + List.filled_by(14, i => "20° {i + 3} of 16")
   expect detail(tab) == "That counts as a miss." and tab.count(css(".lantern")) == 0
@@ -26,12 +26,12 @@ test "giving up sixteen times plays a whole vigil, which can't be left at the la
 
 test "a perfect vigil reads 80 degrees or beyond, and saves no best" {
   set_time_limit(10m)
-  tab = open_game(320, 568, link: "/?vigil=7")
+  tab = open_phone(link: "/?vigil=7")
   bends = play_vigil(tab, "F".repeat(16)).filter_map(bar => bar.first_bytes(2).to_int())
   expect bends == [30, 40, 50, 60, 70] + List.filled(11, 80)
-  go_on(tab)
+  move_on(tab)
   expect tab.texts(css("h1")) == ["Your eye stops at 80° or beyond"]
-  expect tab.stored(:local, "magpie-bridge.bests") is none
+  expect tab.stored(:local, bests_key) is none
 }
 
 test "a vigil can be left after a verdict, and the next has other skies" {
@@ -48,27 +48,27 @@ test "a vigil can be left after a verdict, and the next has other skies" {
 
   click_and_wait_for_moon(tab, "Keep a vigil")
   trace_through(tab, vigil_sky_after("").path())
-  expect headline(tab) == "The bridge was here." and progress(tab) == "30° 1 of 16"
+  expect headline(tab) == was_here and progress(tab) == "30° 1 of 16"
 }
 
 test "a vigil keeps its look when another tab changes the setting" {
   tab = open_game()
   _ = play_vigil(tab, "M")
-  tab.store(:local, "magpie-bridge.settings", `{"pace":"glance"}`)
-  go_on(tab)
+  tab.store(:local, settings_key, `{"pace":"glance"}`)
+  move_on(tab)
   wait(6s)
-  expect headline(tab) == "Trace the bridge from bank to bank."
+  expect headline(tab) == tracing
 }
 
 test "the title and a night's dawn offer a vigil, and say what it is" {
   set_time_limit(120s)
   note = "A vigil is sixteen skies, to find where your eye really stops."
-  tab = open_game(320, 568)
+  tab = open_phone(link: "/?night=7")
   expect tab.is_visible(note)
   click_and_wait_for_moon(tab, "Begin")
   tab.click("I can’t find it")
   expect not tab.is_visible("Leave")
-  go_on(tab)
+  move_on(tab)
   wait(2s)
   play_night(tab, "MM")
   expect tab.is_visible(note)
@@ -81,7 +81,7 @@ test "misses lead down to 20 degrees, and the flock can be shown and hidden afte
   tab = open_game(link: "/?vigil=7&look=3")
   tab.click("Keep a vigil")
   for i, onward in ["On to 25°", "On to 20°", "Try another at 20°"] {
-    if i > 0 { go_on(tab) }
+    if i > 0 { move_on(tab) }
     wait(1600ms)
     tab.click("I can’t find it")
     wait(1s)

@@ -1,59 +1,30 @@
 // These interrupt a vigil, and go on with it from the title.
-import json
 import test_tabs { BrowserTab, css, wait }
 
-import ./helpers/runs { finds_in, vigil_sky_after }
-import ./history { History }
-import ./player {
-  chosen, click_and_wait_for_moon, expect_look, go_on, headline, main_button, open_game, play_night,
-  play_on, play_vigil, progress, trace_through,
+import ./helpers/player {
+  click_and_wait_for_moon, expect_look, move_on, open_phone, open_remembering, play_night, play_on,
+  play_vigil, trace_through,
 }
+import ./helpers/runs { vigil_sky_after }
+import ./helpers/screen { chosen, headline, main_button, offered, progress, shows_whole }
+import ./helpers/stored { bests_key, history_key, kept_numbers, stored_vigil, vigil_key }
+import ./helpers/words { go_on, holds, not_kept, tracing }
 
 with test_tabs
-
-pub const key = "magpie-bridge.vigil"
-pub const offer = "Go on with your vigil"
-
-pub fn open_phone(link: Str = "/") -> BrowserTab { open_game(320, 568, link: link) }
-
-// What the title says of the remembered vigil, which is nothing if it offers none.
-pub fn offered(tab: BrowserTab) -> Text {
-  expect tab.is_visible("Begin") and tab.is_visible(offer) == tab.is_visible(css("#played"))
-  tab.texts(css("#played")).join("")
-}
-
-// Vigil 7 with a 3-second look, as the page stores it. Earlier versions said nothing of the look.
-pub fn stored_vigil(verdicts: Str, has_had_look: Bool? = none) -> Text {
-  look = if has_had_look is some(has) { ",\"has_had_look\":{has}" } else { "" }
-  finds = json.encode(finds_in(verdicts))
-  "\{\"bookmark\":\{\"id\":\"a\",\"vigil\":\{\"number\":7,\"finds\":{finds}},\"pace\":\"glance\"{look}}}"
-}
-
-pub fn open_remembering(verdicts: Str, link: Str = "/") -> BrowserTab {
-  tab = open_phone(link: link)
-  tab.store(:local, key, stored_vigil(verdicts))
-  tab.reload()
-  tab
-}
-
-pub fn kept_numbers(tab: BrowserTab) -> List<Int> {
-  history = json.decode<History>(tab.stored(:local, "magpie-bridge.history") else return [])
-  (history.at(:glance) + history.at(:look) + history.at(:gaze)).map(entry => Int(entry.number))
-}
 
 test "a vigil that's reloaded at its fifth verdict ends as an unbroken one does" {
   set_time_limit(10m)
   tab = open_phone(link: "/?vigil=7&look=3")
   _ = play_vigil(tab, "FFFMM")
   tab.reload()
-  expect offered(tab) == "5 of 16 played" and main_button(tab) == [offer] and tab.is_focused(offer)
-  tab.click(offer)
+  expect offered(tab) == "5 of 16 played" and main_button(tab) == [go_on] and tab.is_focused(go_on)
+  tab.click(go_on)
   expect_look(tab, 3s)
   bars = play_on(tab, "FFFMM", "FMFFMMFMFMF")
   bends = [50, 55, 50, 55, 60, 55, 50, 55, 50, 55, 50]
   expect bars == List.filled_by(11, i => "{bends[i]}° {i + 6} of 16")
 
-  go_on(tab)
+  move_on(tab)
   expect tab.texts(css("h1")) == ["Your eye stops at about 54°"]
   expect tab.texts(css("#summary")) == ["You found 9 of 16 bridges, with a 3-second look."]
   expect tab.texts(css(".history li b")) == ["about 54°"] and kept_numbers(tab) == [7]
@@ -70,11 +41,11 @@ test "a vigil outlasts its tab, and keeps its own look whichever is chosen" {
 
   tab = open_phone()
   tab.click("Glance 3 s")
-  tab.click(offer)
+  tab.click(go_on)
   expect progress(tab) == "20° 3 of 16"
   expect_look(tab, 12s)
   tab.click("I can’t find it")
-  go_on(tab)
+  move_on(tab)
   expect_look(tab, 12s)
   tab.reload()
   expect chosen(tab) == ["Glance 3 s"] and offered(tab) == "3 of 16 played"
@@ -88,12 +59,12 @@ test "a vigil is remembered as it begins, and a reload before a verdict deals th
     wait(time)
     tab.reload()
     expect offered(tab) == "0 of 16 played"
-    tab.click(offer)
+    tab.click(go_on)
   }
 
   wait(2s)
   trace_through(tab, vigil_sky_after("").path())
-  expect headline(tab) == "The bridge holds, and the stars meet." and progress(tab) == "30° 1 of 16"
+  expect headline(tab) == holds and progress(tab) == "30° 1 of 16"
 }
 
 test "a night leaves the remembered vigil alone, and another vigil replaces it" {
@@ -102,7 +73,7 @@ test "a night leaves the remembered vigil alone, and another vigil replaces it" 
   expect main_button(tab) == ["Begin"] and offered(tab) == "5 of 16 played"
   click_and_wait_for_moon(tab, "Begin")
   play_night(tab, "FMMM")
-  expect tab.is_visible("Another night") and tab.stored(:local, key) == stored_vigil("FFFMM")
+  expect tab.is_visible("Another night") and tab.stored(:local, vigil_key) == stored_vigil("FFFMM")
   tab.visit("/")
   expect offered(tab) == "5 of 16 played"
 
@@ -111,7 +82,7 @@ test "a night leaves the remembered vigil alone, and another vigil replaces it" 
   _ = play_vigil(tab, "M")
   tab.reload()
   expect offered(tab) == "1 of 16 played"
-  tab.click(offer)
+  tab.click(go_on)
   expect progress(tab) == "25° 2 of 16"
 }
 
@@ -124,7 +95,7 @@ test "keeping a vigil at a night's dawn replaces the remembered one without aski
   expect offered(tab) == "2 of 16 played"
   click_and_wait_for_moon(tab, "Begin")
   play_night(tab, "MMM")
-  expect tab.is_visible("Another night") and not tab.is_visible(offer)
+  expect tab.is_visible("Another night") and not tab.is_visible(go_on)
   tab.click("Keep a vigil")
   tab.reload()
   expect offered(tab) == "0 of 16 played"
@@ -134,8 +105,8 @@ test "going on is the main button, unless there's a link to a night or to anothe
   set_time_limit(120s)
   tab = open_remembering("F")
   for (link, button) in [
-    ("", offer), ("?look=12", offer), ("?vigil=7&look=12", offer), ("?vigil=1000000", offer),
-    ("?night=magpie", offer), ("?night=7", "Begin"), ("?vigil=8", "Keep a vigil"),
+    ("", go_on), ("?look=12", go_on), ("?vigil=7&look=12", go_on), ("?vigil=1000000", go_on),
+    ("?night=magpie", go_on), ("?night=7", "Begin"), ("?vigil=8", "Keep a vigil"),
     ("?night=7&vigil=7", "Keep a vigil"),
   ] {
     tab.visit("/{link}")
@@ -146,10 +117,10 @@ test "going on is the main button, unless there's a link to a night or to anothe
 
 test "a link changes nothing in the vigil that's gone on with" {
   tab = open_remembering("FFFMM", link: "/?vigil=8&look=12")
-  tab.click(offer)
+  tab.click(go_on)
   expect_look(tab, 3s)
   expect play_on(tab, "FFFMM", "F") == ["50° 6 of 16"]
-  expect tab.stored(:local, key) == stored_vigil("FFFMMF", has_had_look: false)
+  expect tab.stored(:local, vigil_key) == stored_vigil("FFFMMF", has_had_look: false)
 }
 
 test "keeping a vigil begins afresh, even on the remembered one's link" {
@@ -163,7 +134,7 @@ test "a night isn't remembered" {
   tab = open_phone()
   click_and_wait_for_moon(tab, "Begin")
   tab.click("I can’t find it")
-  go_on(tab)
+  move_on(tab)
   tab.reload()
   expect offered(tab) == "" and main_button(tab) == ["Begin"]
 }
@@ -174,9 +145,9 @@ test "leaving forgets a vigil, even one that was gone on with" {
   _ = play_vigil(tab, "MM")
   if each(false, true) {
     tab.reload()
-    tab.click(offer)
+    tab.click(go_on)
   } else {
-    go_on(tab)
+    move_on(tab)
   }
 
   expect play_on(tab, "MM", "M") == ["20° 3 of 16"]
@@ -203,7 +174,7 @@ test "finishing or leaving an earlier vigil in its own tab leaves the later one 
   _ = play_vigil(second, "MM")
   second.hide()
   if is_finished {
-    go_on(first)
+    move_on(first)
     _ = play_on(first, "M", "M".repeat(15))
     expect kept_numbers(first) == [7]
   } else {
@@ -213,42 +184,42 @@ test "finishing or leaving an earlier vigil in its own tab leaves the later one 
 
   third = open_phone()
   expect offered(third) == "2 of 16 played"
-  expect third.stored(:local, key)?.contains("\"number\":{later},") == true
-  third.click(offer)
+  expect third.stored(:local, vigil_key)?.contains("\"number\":{later},") == true
+  third.click(go_on)
   expect progress(third) == "20° 3 of 16"
 }
 
 test "two tabs can take turns at one vigil, which has each verdict once and is kept once" {
   set_time_limit(10m)
   tabs = [open_remembering("FFFMMFMFFMMF"), open_phone()]
-  for tab in tabs { tab.click(offer) }
+  for tab in tabs { tab.click(go_on) }
   for i, bar in ["55° 13 of 16", "50° 14 of 16", "55° 15 of 16"] {
     (ahead, behind) = (tabs[i % 2], tabs[1 - i % 2])
     expect play_on(ahead, "FFFMMFMFFMMFMFM"[..12 + i], "MFM"[i..i + 1]) == [bar]
     wait(100ms)
     expect progress(ahead) == bar and offered(behind) == "{13 + i} of 16 played"
-    behind.click(offer)
+    behind.click(go_on)
   }
 
   // Both are now given the last sky, and the first to answer it is the one that's kept.
-  go_on(tabs[0])
+  move_on(tabs[0])
   _ = play_on(tabs[0], "FFFMMFMFFMMFMFM", "F")
   _ = play_on(tabs[1], "FFFMMFMFFMMFMFM", "M")
-  go_on(tabs[1])
+  move_on(tabs[1])
   expect tabs[1].texts(css(".history li b")) == ["about 54°"] and kept_numbers(tabs[1]) == [7]
-  expect tabs[1].is_visible("You’ve seen these skies before, so this reading isn’t kept.")
+  expect tabs[1].is_visible(not_kept)
   expect offered(open_phone()) == ""
 }
 
 test "a night isn't disturbed when the vigil that this tab left behind is played in another" {
   tab = open_remembering("M")
-  tab.click(offer)
-  tab.store(:local, key, stored_vigil("MF"))
+  tab.click(go_on)
+  tab.store(:local, vigil_key, stored_vigil("MF"))
   wait(100ms)
   click_and_wait_for_moon(tab, "Begin")
-  tab.store(:local, key, stored_vigil("MFF"))
+  tab.store(:local, vigil_key, stored_vigil("MFF"))
   wait(100ms)
-  expect headline(tab) == "Trace the bridge from bank to bank."
+  expect headline(tab) == tracing
 }
 
 test "a remembered vigil that's garbled or impossible counts as none, and harms nothing else" {
@@ -256,18 +227,18 @@ test "a remembered vigil that's garbled or impossible counts as none, and harms 
   bests = `{"bends":{"look":60}}`
   history = `{"entries":[{"number":1,"pace":"look","reading":{"degrees":54,"wording":"about"},"date":"2020-01-01"}]}`
   tab = open_phone()
-  tab.store(:local, "magpie-bridge.bests", bests)
-  tab.store(:local, "magpie-bridge.history", history)
+  tab.store(:local, bests_key, bests)
+  tab.store(:local, history_key, history)
   bad: Text = each(stored_vigil("FM")[..40], stored_vigil("M".repeat(each(16, 17))))
-  tab.store(:local, key, bad)
+  tab.store(:local, vigil_key, bad)
   tab.reload()
   expect offered(tab) == "" and main_button(tab) == ["Begin"]
 
   _ = play_vigil(tab, "M")
   tab.reload()
   expect offered(tab) == "1 of 16 played" and kept_numbers(tab) == [1]
-  expect tab.stored(:local, "magpie-bridge.bests") == bests
-  expect tab.stored(:local, "magpie-bridge.history") == history
+  expect tab.stored(:local, bests_key) == bests
+  expect tab.stored(:local, history_key) == history
 }
 
 test "a vigil that can't be saved says so, covers no button, and is saved whole once there's room" {
@@ -277,7 +248,7 @@ test "a vigil that can't be saved says so, covers no button, and is saved whole 
   expect play_vigil(tab, "FM") == ["30° 1 of 16 not saved", "40° 2 of 16 not saved"]
   expect not tab.is_visible("Dismiss")
   tab.set_storage_full(false)
-  go_on(tab)
+  move_on(tab)
   _ = play_on(tab, "FM", "M")
   expect progress(tab) == "35° 3 of 16"
   tab.reload()
@@ -288,13 +259,13 @@ test "the title still fits a small phone, either way up" {
   (width, height) = each((320, 568), (800, 360))
   tab = open_remembering("M".repeat(15), link: each("/", "/?night=7"))
   tab.resize(width, height)
-  boxes = [
+  parts = [
     "h1", "#stage", ".go-on button", "#played", ".looks", ".looks + .buttons", "#about-vigil",
-  ].map(part => tab.bounding_box(css(part)))
+  ]
+  expect shows_whole(tab, parts.join(", "), width, height)
+  boxes = parts.map(part => tab.bounding_box(css(part)))
   expect boxes[1].height >= 120.0 and not tab.overflows_horizontally(css("html"))
   for i, box in boxes {
-    expect box.x >= 0.0 and box.x + box.width <= F64(width)
-    expect box.y >= 0.0 and box.y + box.height <= F64(height)
     for other in boxes[..i] {
       expect other.y + other.height <= box.y or other.x + other.width <= box.x
     }

@@ -3,20 +3,15 @@ import random
 import test_tabs { BrowserTab, css, wait }
 
 import ./geometry { Point }
-import ./going_on { key, offer, open_remembering, stored_vigil }
-import ./helpers/runs { night_sky_after, vigil_sky_after }
-import ./player {
-  canvas, click_and_wait_for_moon, detail, frame_of, go_on, headline, open_game, trace_through,
+import ./helpers/player {
+  click_and_wait_for_moon, move_on, open_game, open_phone, open_remembering, trace_through,
 }
+import ./helpers/runs { night_sky_after, vigil_sky_after }
+import ./helpers/screen { canvas, detail, frame_of, headline, shows_whole }
+import ./helpers/stored { stored_vigil, vigil_key }
+import ./helpers/words { across, go_on, gone, holds }
 
 with test_tabs
-
-// Whether each match is wholly inside the window.
-fn shows_whole(tab: BrowserTab, selector: Str, width: Int, height: Int) -> Bool {
-  tab.bounding_boxes(css(selector)).all(box => {
-    0.0 <= box.x <= F64(width) - box.width and 0.0 <= box.y <= F64(height) - box.height
-  })
-}
 
 test "on a phone that's on its side, a tapped bridge can be crossed without scrolling" {
   set_time_limit(120s)
@@ -34,7 +29,7 @@ test "on a phone that's on its side, a tapped bridge can be crossed without scro
   expect tab.texts(css(".prompt button")) == ["Start over", "Cross here"]
   expect shows_whole(tab, ".prompt button", 640, 360)
   tab.tap("Cross here")
-  expect headline(tab) == "The bridge holds, and the stars meet."
+  expect headline(tab) == holds
   wait(1200ms)
   expect tab.texts(css(".prompt button")) == ["Show the flock", "On to 30°"]
   expect shows_whole(tab, ".prompt button", 640, 360)
@@ -70,28 +65,28 @@ fn expect_to_fit_everywhere(tab: BrowserTab) {
 
 test "in every size of window, the title's buttons show whole" {
   set_time_limit(120s)
-  tab = open_game(320, 568)
+  tab = open_phone(link: "/?night=7")
   expect_to_fit_everywhere(tab)
   expect_to_fit_everywhere(open_remembering("M".repeat(15)))
 }
 
 test "in every size of window, the buttons and words under a sky show whole" {
   set_time_limit(10m)
-  tab = open_game(320, 568, link: "/?night=7&vigil=7&look=3")
+  tab = open_phone(link: "/?night=7&vigil=7&look=3")
   click_and_wait_for_moon(tab, each("Begin", "Keep a vigil"))
   expect_to_fit_everywhere(tab)
   wait(3s)
-  expect headline(tab) == "The moon has gone."
+  expect headline(tab) == gone
   expect_to_fit_everywhere(tab)
   for x in [0, 1400] { trace_through(tab, [Point { x, y: 400 }]) }
-  expect headline(tab) == "Your thread reaches both banks."
+  expect headline(tab) == across
   expect_to_fit_everywhere(tab)
   tab.click("Cross here")
   wait(1s)
   expect_to_fit_everywhere(tab)
 
   // This verdict has the longest words, beside the widest buttons.
-  go_on(tab)
+  move_on(tab)
   wait(2s)
   trace_through(tab, List.filled_by(24, i => Point { x: i * 60, y: 840 * (i % 2) }))
   wait(1s)
@@ -101,13 +96,13 @@ test "in every size of window, the buttons and words under a sky show whole" {
 
 test "in every size of window, a sky that's had its look, and its find, show their buttons whole" {
   set_time_limit(5m)
-  tab = open_game(320, 568)
-  tab.store(:local, key, stored_vigil("", has_had_look: true))
-  tab.click(offer)
+  tab = open_phone(link: "/?night=7")
+  tab.store(:local, vigil_key, stored_vigil("", has_had_look: true))
+  tab.click(go_on)
   wait(1200ms)
   expect_to_fit_everywhere(tab)
   trace_through(tab, vigil_sky_after("").path())
   wait(1s)
-  expect headline(tab) == "The bridge holds, and the stars meet."
+  expect headline(tab) == holds
   expect_to_fit_everywhere(tab)
 }

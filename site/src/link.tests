@@ -1,17 +1,16 @@
 import test_tabs { BrowserTab, css }
 
-import ./helpers/runs { night_sky_after, vigil_sky_after }
-import ./player {
-  chosen, click_and_wait_for_moon, expect_look, go_on, headline, main_button, open_game, play_night,
-  play_vigil, progress, trace_through,
+import ./helpers/player {
+  click_and_wait_for_moon, expect_look, move_on, open_phone, play_night, play_vigil, trace_through,
 }
+import ./helpers/runs { night_sky_after, vigil_sky_after }
+import ./helpers/screen { chosen, headline, main_button, progress }
+import ./helpers/words { go_on, holds, was_here }
 
 with test_tabs
 
-const holds = "The bridge holds, and the stars meet."
-
 fn open_with_saved(look: Str, address: Str) -> BrowserTab {
-  tab = open_game(320, 568, link: "/")
+  tab = open_phone(link: "/")
   tab.click(look)
   tab.visit(address)
   tab
@@ -26,17 +25,17 @@ test "a vigil's link sets the main button and the look, but not the saved choice
   expect_look(tab, 3s)
   trace_through(tab, vigil_sky_after("").path())
   expect headline(tab) == holds
-  go_on(tab)
+  move_on(tab)
   expect_look(tab, 3s)
   tab.visit("/")
-  expect chosen(tab) == ["Gaze 12 s"] and main_button(tab) == ["Go on with your vigil"]
+  expect chosen(tab) == ["Gaze 12 s"] and main_button(tab) == [go_on]
 }
 
 test "a vigil's dawn shares the look that was played, and what's begun next forgets the link" {
   set_time_limit(5m)
   tab = open_with_saved("Gaze 12 s", "/?vigil=7&look=3")
   _ = play_vigil(tab, "M".repeat(16))
-  go_on(tab)
+  move_on(tab)
   expect chosen(tab) == ["Glance 3 s"]
   tab.click("Look 6 s")
   tab.click("Share these skies")
@@ -44,10 +43,10 @@ test "a vigil's dawn shares the look that was played, and what's begun next forg
 
   click_and_wait_for_moon(tab, "Keep a vigil")
   trace_through(tab, vigil_sky_after("").path())
-  expect headline(tab) == "The bridge was here." and tab.address() == "/"
+  expect headline(tab) == was_here and tab.address() == "/"
   tab.reload()
-  expect chosen(tab) == ["Look 6 s"] and main_button(tab) == ["Go on with your vigil"]
-  tab.click("Go on with your vigil")
+  expect chosen(tab) == ["Look 6 s"] and main_button(tab) == [go_on]
+  tab.click(go_on)
   expect progress(tab) == "25° 2 of 16"
 }
 
@@ -87,12 +86,12 @@ test "a bad number is ignored, and the link's look still counts until the link i
 
 test "a vigil's number isn't a night's, and isn't used after that night's dawn" {
   set_time_limit(120s)
-  tab = open_game(320, 568, link: "/?vigil=7")
+  tab = open_phone(link: "/?vigil=7")
   click_and_wait_for_moon(tab, "Begin")
   play_night(tab, "MMM")
   tab.click("Share these skies")
   expect tab.copied()?.contains("/?night=") == true and tab.copied()?.contains("=7&") == false
   click_and_wait_for_moon(tab, "Keep a vigil")
   trace_through(tab, vigil_sky_after("").path())
-  expect headline(tab) == "The bridge was here." and tab.address() == "/"
+  expect headline(tab) == was_here and tab.address() == "/"
 }

@@ -1,9 +1,9 @@
 import test_tabs { css, wait }
 
+import ./helpers/player { click_and_wait_for_moon, open_game, play_night, start_game }
 import ./helpers/runs { night_sky_after }
-import ./player {
-  chosen, click_and_wait_for_moon, detail, lanterns, open_game, play_night, start_game,
-}
+import ./helpers/screen { chosen, detail, lanterns }
+import ./helpers/stored { bests_key, settings_key }
 
 with test_tabs
 
@@ -54,7 +54,7 @@ test "a worse night leaves the best alone, and each look has its own" {
     ("Gaze 12 s", "Your best with a 12-second look is 20°."),
   )
   tab = open_game()
-  tab.store(:local, "magpie-bridge.bests", `{"bends":{"look":60}}`)
+  tab.store(:local, bests_key, `{"bends":{"look":60}}`)
   tab.click(look)
   click_and_wait_for_moon(tab, "Begin")
   play_night(tab, "FMMM")
@@ -74,8 +74,8 @@ test "a night that reaches 80 degrees joins every bend, even with two misses on 
 test "settings and bests that are garbled count as none" {
   set_time_limit(120s)
   tab = open_game(link: "/")
-  tab.store(:local, "magpie-bridge.settings", `{"pa`)
-  tab.store(:local, "magpie-bridge.bests", `{"pa`)
+  tab.store(:local, settings_key, `{"pa`)
+  tab.store(:local, bests_key, `{"pa`)
   tab.visit("/?night=7")
   expect chosen(tab) == ["Look 6 s"]
   click_and_wait_for_moon(tab, "Begin")

@@ -2,17 +2,16 @@
 import random
 import test_tabs { BrowserTab, becomes_true, css, wait }
 
-import ./going_on { kept_numbers, key, offer, offered, open_phone, open_remembering, stored_vigil }
-import ./helpers/runs { vigil_sky_after }
-import ./player {
-  canvas, colors_at, detail, expect_look, go_on, headline, open_game, play_on, progress,
-  trace_through,
+import ./helpers/player {
+  expect_look, move_on, open_game, open_phone, open_remembering, play_on, trace_through,
 }
+import ./helpers/runs { vigil_sky_after }
+import ./helpers/screen { canvas, colors_at, detail, headline, offered, progress }
+import ./helpers/stored { kept_numbers, stored_vigil, vigil_key }
+import ./helpers/words { go_on, gone, holds, tracing }
 
 with test_tabs
 
-const moonlit = "Trace the bridge from bank to bank."
-const gone = "The moon has gone."
 const spent = "You’ve had your look at this sky."
 
 // Watches for longer than the wait for the moon, to see that no bird and no moonlight shows.
@@ -36,14 +35,14 @@ test "after its look a sky comes back only in the dark, where it can still be fo
   for _ in 0..2 {
     tab.reload()
     expect offered(tab) == "0 of 16 played"
-    tab.click(offer)
+    tab.click(go_on)
     expect progress(tab) == "30° 1 of 16"
     expect_no_look(tab, "")
   }
 
   trace_through(tab, vigil_sky_after("").path())
-  expect headline(tab) == "The bridge holds, and the stars meet."
-  go_on(tab)
+  expect headline(tab) == holds
+  move_on(tab)
   expect progress(tab) == "40° 2 of 16"
   expect_look(tab, 3s)
 }
@@ -55,17 +54,17 @@ test "a reload before the moon keeps the whole look, and one during the look los
   wait(800ms)
   expect headline(first) == "The magpies are gathering…"
   first.reload()
-  first.click(offer)
+  first.click(go_on)
   expect_look(first, 12s)
   first.click("I can’t find it")
   first.reload()
-  first.click(offer)
+  first.click(go_on)
   wait(3200ms)
-  expect (progress(first), headline(first)) == ("25° 2 of 16", moonlit)
+  expect (progress(first), headline(first)) == ("25° 2 of 16", tracing)
   first.close()
 
   tab = open_phone()
-  tab.click(offer)
+  tab.click(go_on)
   expect progress(tab) == "25° 2 of 16"
   expect_no_look(tab, "M")
 }
@@ -77,7 +76,7 @@ test "a tab that was waiting for the moon gets no look once another tab has had 
   wait(600ms)
   first.hide()
   second = open_phone()
-  second.click(offer)
+  second.click(go_on)
   expect_look(second, 3s)
   first.show()
   expect_no_look(first, "")
@@ -89,15 +88,15 @@ test "a tab that was waiting for the moon gets no look once another tab has had 
 test "a vigil that was remembered before looks were keeps its next look, and ends as it would have" {
   set_time_limit(10m)
   tab = open_remembering("FFFMM")
-  tab.click(offer)
+  tab.click(go_on)
   expect progress(tab) == "50° 6 of 16"
   expect_look(tab, 3s)
   tab.reload()
-  tab.click(offer)
+  tab.click(go_on)
   expect_no_look(tab, "FFFMM")
   tab.set_frame_rate(4)
   _ = play_on(tab, "FFFMM", "FMFFMMFMFMF")
-  go_on(tab)
+  move_on(tab)
   expect tab.texts(css("h1")) == ["Your eye stops at about 54°"]
   expect tab.texts(css("#summary")) == ["You found 9 of 16 bridges, with a 3-second look."]
   expect tab.texts(css(".history li b")) == ["about 54°"] and kept_numbers(tab) == [7]
@@ -105,9 +104,9 @@ test "a vigil that was remembered before looks were keeps its next look, and end
 
 test "a tab that missed the news is still refused when its moon is due" {
   tab = open_remembering("F")
-  tab.click(offer)
-  tab.store(:local, key, stored_vigil("F", has_had_look: true), is_heard: false)
-  expect not becomes_true(2s, () => headline(tab) == moonlit)
+  tab.click(go_on)
+  tab.store(:local, vigil_key, stored_vigil("F", has_had_look: true), is_heard: false)
+  expect not becomes_true(2s, () => headline(tab) == tracing)
   expect_no_look(tab, "F")
 }
 
@@ -115,10 +114,10 @@ test "a look that another tab took stays taken when the vigil is then finished o
   set_time_limit(120s)
   is_finished = each(true, false)
   first = open_remembering("M".repeat(14))
-  first.click(offer)
+  first.click(go_on)
   _ = play_on(first, "M".repeat(14), "M")
   second = open_phone()
-  second.click(offer)
+  second.click(go_on)
   expect_look(second, 3s)
   if is_finished {
     second.click("I can’t find it")
@@ -127,7 +126,7 @@ test "a look that another tab took stays taken when the vigil is then finished o
     second.click("Keep a vigil")
   }
 
-  go_on(first)
+  move_on(first)
   expect_no_look(first, "M".repeat(15))
 }
 
@@ -153,7 +152,7 @@ test "a look that can't be stored is still given, and so is another after a relo
   tab = open_remembering("F")
   tab.set_storage_full(true)
   for _ in 0..2 {
-    tab.click(offer)
+    tab.click(go_on)
     expect_look(tab, 3s)
     expect progress(tab) == "40° 2 of 16 not saved"
     tab.reload()
@@ -162,8 +161,8 @@ test "a look that can't be stored is still given, and so is another after a relo
 
 test "a double click that leads to a dark sky lays no thread, and can't give up" {
   tab = open_game(link: "/")
-  tab.store(:local, key, stored_vigil("F", has_had_look: true))
-  tab.double_click(offer)
+  tab.store(:local, vigil_key, stored_vigil("F", has_had_look: true))
+  tab.double_click(go_on)
   wait(700ms)
   expect detail(tab) == spent and tab.count(css(".prompt button")) == 0
   wait(500ms)
@@ -183,7 +182,7 @@ fn watch(seats: [Seat], edit looks: Map<Text, Int>) -> Int {
   // No sky has a second look.
   for (loading, texts) in sights {
     [sky, words, _] = texts else continue
-    if words == moonlit { expect looks.get_or_insert(sky, loading) == loading }
+    if words == tracing { expect looks.get_or_insert(sky, loading) == loading }
   }
 
   // No sky is dark before it's had one.

@@ -1,10 +1,11 @@
 import test_tabs { BrowserTab, css, wait }
 
 import ./geometry { Point }
+import ./helpers/player { click_and_wait_for_moon, open_game, start_game, trace_through }
 import ./helpers/runs { night_sky_after }
-import ./player {
-  click_and_wait_for_moon, headline, lanterns, open_game, start_game, trace_through,
-}
+import ./helpers/screen { headline, lanterns, shows_whole }
+import ./helpers/stored { settings_key }
+import ./helpers/words { across, tracing }
 
 with test_tabs
 
@@ -51,7 +52,7 @@ test "a link with a night that can't be read still gives a game" {
   tab = open_game()
   tab.visit(each("/?night=magpie", "/?night=-1", "/?night=99999999999999999999"))
   click_and_wait_for_moon(tab, "Begin")
-  expect headline(tab) == "Trace the bridge from bank to bank."
+  expect headline(tab) == tracing
 }
 
 // The chord for the stars' meeting is still four seconds off. chimes.stet's claim does the
@@ -62,35 +63,32 @@ test "muting cuts off the notes that are still to come, whichever tab it's done 
   if each(true, false) {
     tab.click("Mute")
   } else {
-    tab.store(:local, "magpie-bridge.settings", `{"is_muted":true}`)
+    tab.store(:local, settings_key, `{"is_muted":true}`)
   }
 
   wait(1s)
   expect tab.is_visible("Unmute")
 }
 
-fn buttons_fit(tab: BrowserTab, width: Int) -> Bool {
-  tab.bounding_boxes(css("button, .looks")).all(box => 0.0 <= box.x <= F64(width) - box.width)
-}
-
-test "on every screen, the buttons fit across the window" {
+test "on every screen, the buttons show whole, though the dawn may scroll down to them" {
   set_time_limit(120s)
   (width, height) = each((320, 568), (360, 640), (568, 320), (660, 375))
+  buttons = "button, .looks"
   tab = open_game(width, height)
-  expect buttons_fit(tab, width)
+  expect shows_whole(tab, buttons, width, height)
   click_and_wait_for_moon(tab, "Begin")
   for _ in 0..3 {
-    expect buttons_fit(tab, width)
+    expect shows_whole(tab, buttons, width, height)
     tab.click("I can’t find it")
     wait(1200ms)
-    expect buttons_fit(tab, width)
+    expect shows_whole(tab, buttons, width, height)
     click_and_wait_for_moon(
       tab,
       if lanterns(tab) > 0 { "Try another at 20°" } else { "See the dawn" },
     )
   }
 
-  expect buttons_fit(tab, width) and not tab.overflows_horizontally(css(".dawn"))
+  expect shows_whole(tab, buttons, width, none) and not tab.overflows_horizontally(css(".dawn"))
 }
 
 test "saying that the thread reaches across moves neither the sky nor the buttons" {
@@ -100,6 +98,6 @@ test "saying that the thread reaches across moves neither the sky nor the button
   trace_through(tab, [Point { x: 0, y: 400 }])
   places = tab.bounding_boxes(css("#stage, button"))
   trace_through(tab, [Point { x: 1400, y: 400 }])
-  expect headline(tab) == "Your thread reaches both banks."
+  expect headline(tab) == across
   expect tab.bounding_boxes(css("#stage, button")) == places
 }

@@ -2,27 +2,24 @@
 import test_tabs { BrowserTab, css, open_blank_tab, wait }
 import time
 
-import ./player { click_and_wait_for_moon, go_on, open_game, play_night, play_vigil }
+import ./helpers/player {
+  click_and_wait_for_moon, move_on, open_game, open_phone, play_night, play_vigil,
+}
+import ./helpers/stored { bests_key, history_key, kept_numbers }
+import ./helpers/words { not_kept }
 
 with test_tabs
 
-const key = "magpie-bridge.history"
 const misses = "MMMMMMMMMMMMMMMM"
-const not_kept = "You’ve seen these skies before, so this reading isn’t kept."
 
-fn open_vigil(number: Int) -> BrowserTab { open_game(320, 568, link: "/?vigil={number}") }
+fn open_vigil(number: Int) -> BrowserTab { open_phone(link: "/?vigil={number}") }
 
 fn finish_vigil(tab: BrowserTab) {
   _ = play_vigil(tab, misses)
-  go_on(tab)
+  move_on(tab)
 }
 
 fn readings(tab: BrowserTab) -> List<Text> { tab.texts(css(".history li b")) }
-
-fn stored_numbers(tab: BrowserTab, look: Look) -> List<Int> {
-  text = tab.stored(:local, key) else return []
-  json.decode<History>(text).at(look).map(entry => Int(entry.number))
-}
 
 // Vigil 1 read "about 41°" on January 1, and so on.
 fn history_of(count: Int, degrees: Int = 40) -> Text {
@@ -38,7 +35,7 @@ fn history_of(count: Int, degrees: Int = 40) -> Text {
 test "an eleventh vigil drops the first, each look has its own history, and leaving keeps nothing" {
   set_time_limit(10m)
   tab = open_vigil(11)
-  tab.store(:local, key, history_of(10))
+  tab.store(:local, history_key, history_of(10))
   finish_vigil(tab)
   expect readings(tab) == List.filled_by(9, i => "about {42 + i}°") + ["20° or less"]
   expect tab.texts(css(".history time"))[0] == "Jan 2, 2020"
@@ -52,11 +49,11 @@ test "an eleventh vigil drops the first, each look has its own history, and leav
   expect readings(tab) == ["20° or less"]
 
   tab.reload()
-  expect stored_numbers(tab, :look) == [2, 3, 4, 5, 6, 7, 8, 9, 10, 11]
-  before = tab.stored(:local, key)
+  expect kept_numbers(tab, at: :look) == [2, 3, 4, 5, 6, 7, 8, 9, 10, 11]
+  before = tab.stored(:local, history_key)
   _ = play_vigil(tab, misses[..15])
   tab.click("Leave")
-  expect tab.stored(:local, key) == before
+  expect tab.stored(:local, history_key) == before
 }
 
 test "a vigil is kept at its sixteenth verdict, and not again at another look" {
@@ -65,13 +62,13 @@ test "a vigil is kept at its sixteenth verdict, and not again at another look" {
   _ = play_vigil(first, misses)
   first.close()
 
-  tab = open_game(320, 568, link: "/?vigil=7&look=12")
-  expect stored_numbers(tab, :look) == [7]
-  before = tab.stored(:local, key)
+  tab = open_phone(link: "/?vigil=7&look=12")
+  expect kept_numbers(tab, at: :look) == [7]
+  before = tab.stored(:local, history_key)
   finish_vigil(tab)
   expect tab.texts(css("h1")) == ["Your eye stops at 20° or less"] and tab.is_visible(not_kept)
   expect readings(tab) == [] and tab.is_visible("None has been kept yet.")
-  expect tab.stored(:local, key) == before
+  expect tab.stored(:local, history_key) == before
 }
 
 test "vigils that are played at once in two tabs are both kept, unless they have one number" {
@@ -86,7 +83,7 @@ test "vigils that are played at once in two tabs are both kept, unless they have
     for tab in tabs { tab.click(css(".prompt .primary")) }
   }
 
-  expect stored_numbers(tabs[0], :look) == expected
+  expect kept_numbers(tabs[0], at: :look) == expected
   expect tabs.map(tab => readings(tab).size) == [expected.size; 2]
   expect tabs.map(tab => tab.is_visible(not_kept)) == [false, number == 7]
 }
@@ -94,12 +91,12 @@ test "vigils that are played at once in two tabs are both kept, unless they have
 test "a history that's garbled or impossible counts as empty, and harms nothing else" {
   set_time_limit(5m)
   tab = open_vigil(7)
-  tab.store(:local, "magpie-bridge.bests", `{"bends":{"look":60}}`)
-  tab.store(:local, key, each(`{"entries":[{"num`, history_of(1, degrees: 9998)))
+  tab.store(:local, bests_key, `{"bends":{"look":60}}`)
+  tab.store(:local, history_key, each(`{"entries":[{"num`, history_of(1, degrees: 9998)))
   tab.reload()
   finish_vigil(tab)
-  expect readings(tab) == ["20° or less"] and stored_numbers(tab, :look) == [7]
-  expect tab.stored(:local, "magpie-bridge.bests") == `{"bends":{"look":60}}`
+  expect readings(tab) == ["20° or less"] and kept_numbers(tab, at: :look) == [7]
+  expect tab.stored(:local, bests_key) == `{"bends":{"look":60}}`
 }
 
 // These two zones are 25 hours apart, so they never have the same date.
@@ -123,10 +120,10 @@ test "a vigil is dated by the player's own calendar" {
 test "a night leaves the history alone, even with a vigil's number" {
   set_time_limit(120s)
   tab = open_game()
-  tab.store(:local, key, history_of(7))
+  tab.store(:local, history_key, history_of(7))
   click_and_wait_for_moon(tab, "Begin")
   play_night(tab, "FMMM")
-  expect tab.is_visible(css("#best")) and tab.stored(:local, key) == history_of(7)
+  expect tab.is_visible(css("#best")) and tab.stored(:local, history_key) == history_of(7)
 }
 
 test "a vigil is still read when the browser has no room to keep it" {

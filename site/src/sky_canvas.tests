@@ -1,17 +1,14 @@
 import random
 import test_tabs { BrowserTab, wait }
 
-import ./helpers/runs { night_sky_after }
-import ./player {
-  canvas, click_and_wait_for_moon, colors_at, detail, drag_through, frame_of, headline, lanterns,
-  open_game, start_game, trace_through,
+import ./helpers/player {
+  click_and_wait_for_moon, drag_through, open_game, start_game, trace_through,
 }
+import ./helpers/runs { night_sky_after }
+import ./helpers/screen { canvas, colors_at, detail, frame_of, headline, lanterns }
+import ./helpers/words { across, holds, tracing, was_here }
 
 with test_tabs
-
-const tracing = "Trace the bridge from bank to bank."
-const across = "Your thread reaches both banks."
-const holds = "The bridge holds, and the stars meet."
 
 // Presses the arrow keys until the needle is as near to `to` as it can be, and returns its place.
 fn steer(tab: BrowserTab, from: Point, to: Point) -> Point {
@@ -184,7 +181,7 @@ test "a drag that finishes a tapped thread is judged at once" {
 }
 
 test "a press is a drag once it has moved over half a bird's length, even if it comes back" {
-  (distance, expected) = each((35, across), (36, "The bridge was here."))
+  (distance, expected) = each((35, across), (36, was_here))
   tab = start_game()
   far_bank = Point { x: 1400, y: 400 }
   trace_through(tab, [Point { x: 0, y: 400 }])

@@ -1,10 +1,11 @@
 import test_tabs { BrowserTab, TestColor, wait }
 
 import ./geometry { Point }
+import ./helpers/player { click_and_wait_for_moon, open_game, trace_through }
 import ./helpers/runs { night_sky_after }
-import ./player {
-  canvas, click_and_wait_for_moon, frame_of, headline, lanterns, open_game, trace_through,
-}
+import ./helpers/screen { canvas, frame_of, headline, lanterns }
+import ./helpers/stored { settings_key }
+import ./helpers/words { gone, tracing }
 import ./route
 
 with test_tabs
@@ -17,9 +18,9 @@ test "the chosen look is remembered, and sets how long the moon stays out" {
   expect tab.attribute("Look 6 s", "aria-pressed") == "false"
   tab.click("Begin")
   wait(3800ms)
-  expect headline(tab) == "Trace the bridge from bank to bank."
+  expect headline(tab) == tracing
   wait(1s)
-  expect headline(tab) == "The moon has gone."
+  expect headline(tab) == gone
 }
 
 test "drawing over the demo doesn't touch the game" {
@@ -33,12 +34,12 @@ test "drawing over the demo doesn't touch the game" {
 test "a night keeps its look when another tab changes the setting" {
   tab = open_game()
   click_and_wait_for_moon(tab, "Begin")
-  tab.store(:local, "magpie-bridge.settings", `{"pace":"glance"}`)
+  tab.store(:local, settings_key, `{"pace":"glance"}`)
   tab.click("I can’t find it")
   wait(1200ms)
   click_and_wait_for_moon(tab, "Try another at 20°")
   wait(4s)
-  expect headline(tab) == "Trace the bridge from bank to bank."
+  expect headline(tab) == tracing
   tab.reload()
   expect tab.attribute("Glance 3 s", "aria-pressed") == "true"
 }

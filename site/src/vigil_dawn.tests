@@ -1,6 +1,8 @@
 import test_tabs { BoundingBox, css }
 
-import ./player { go_on, open_game, play_vigil }
+import ./helpers/player { move_on, open_phone, play_vigil }
+import ./helpers/runs { finds_in }
+import ./helpers/screen { shows_whole }
 
 with test_tabs
 
@@ -10,14 +12,16 @@ test "the dawn charts each bend and the reading, on a small phone and for a scre
   set_time_limit(10m)
   verdicts = "FFFMMFMFFMMFMFMF"
   bends = [30, 40, 50, 60, 55, 50, 55, 50, 55, 60, 55, 50, 55, 50, 55, 50]
-  tab = open_game(320, 568, link: "/?vigil=7")
+  tab = open_phone(link: "/?vigil=7")
   expect play_vigil(tab, verdicts) == List.filled_by(16, i => "{bends[i]}° {i + 1} of 16")
-  go_on(tab)
+  move_on(tab)
   expect tab.texts(css("h1")) == ["Your eye stops at about 54°"]
   expect tab.texts(css("#summary")) == ["You found 9 of 16 bridges, with a 6-second look."]
   expect tab.texts(css("#reading")) == ["reading, about 54°"]
-  expect tab.texts(css("figure li"))
-    == List.filled_by(16, i => "{bends[i]}° {if verdicts[i] == 'F' { "found" } else { "missed" }}")
+  expect tab.texts(css("figure li")) == List.filled_by(
+    16,
+    i => "{bends[i]}° {if finds_in(verdicts)[i] { "found" } else { "missed" }}",
+  )
 
   // Each mark and the line are read off against the numbers up the side.
   expect tab.texts(css(".degrees")) == ["20°", "30°", "40°", "50°", "60°", "70°", "80°"]
@@ -37,7 +41,7 @@ test "the dawn charts each bend and the reading, on a small phone and for a scre
   expect tab.count(css(".chart circle")) == 7
 
   expect not tab.overflows_horizontally(css(".dawn"))
-  expect tab.bounding_boxes(css("button, figure")).all(box => 0.0 <= box.x <= 320.0 - box.width)
+  expect shows_whole(tab, "button, figure", 320, none)
 }
 
 fn degrees_at(y: F64, scale: [F64]) -> F64 { 20.0 + 60.0 * (y - scale[0]) / (scale[6] - scale[0]) }

@@ -3,7 +3,7 @@ import test_tabs { BrowserTab, TestColor, open_blank_tab, wait }
 
 import ../geometry { Point }
 import ../helpers/runs { night_sky_after }
-import ../player { canvas, frame_of }
+import ../helpers/screen { canvas, frame_of }
 
 with test_tabs
 

@@ -1,11 +1,11 @@
-// Helpers that play the page as a person would. They all play night 7 or vigil 7.
+// Plays the page as a person would. To find a bridge, these take it to be night 7 or vigil 7.
 import test_tabs { BrowserTab, css, open_blank_tab, wait }
 
-import ./frame { Box, Frame }
-import ./geometry { Point }
-import ./helpers/runs { finds_in, night_sky_after, vigil_sky_after }
-
-pub fn canvas() -> Text { css("canvas") }
+import ../geometry { Point }
+import ./runs { finds_in, night_sky_after, vigil_sky_after }
+import ./screen { canvas, frame_of, headline, progress }
+import ./stored { stored_vigil, vigil_key }
+import ./words { gone, tracing }
 
 pub fn open_game(width: Int = 900, height: Int = 620, link: Str = "/?night=7") -> BrowserTab {
   tab = open_blank_tab()
@@ -13,6 +13,15 @@ pub fn open_game(width: Int = 900, height: Int = 620, link: Str = "/?night=7") -
   tab.add_touch_screen()
   tab.set_frame_rate(5)
   tab.visit(link)
+  tab
+}
+
+pub fn open_phone(link: Str = "/") -> BrowserTab { open_game(320, 568, link: link) }
+
+pub fn open_remembering(verdicts: Str, link: Str = "/") -> BrowserTab {
+  tab = open_phone(link: link)
+  tab.store(:local, vigil_key, stored_vigil(verdicts))
+  tab.reload()
   tab
 }
 
@@ -26,11 +35,6 @@ pub fn start_game() -> BrowserTab {
 pub fn click_and_wait_for_moon(tab: BrowserTab, button: Str) {
   tab.click(button)
   wait(2s)
-}
-
-pub fn frame_of(tab: BrowserTab) -> Frame {
-  room = tab.bounding_box(css("#stage"))
-  Frame.fit(Box { left: room.x, top: room.y, width: room.width, height: room.height })
 }
 
 // Presses at the first point and moves through the others, without letting go.
@@ -48,21 +52,6 @@ pub fn trace_through(tab: BrowserTab, points: [Point]) {
   tab.pointer_up()
 }
 
-pub fn colors_at(tab: BrowserTab, points: [Point]) -> List<test_tabs.TestColor> {
-  frame = frame_of(tab)
-  var colors = List<test_tabs.TestColor>()
-  for point in points {
-    (x, y) = frame.to_window(point)
-    colors.push(tab.color_at(canvas(), x, y))
-  }
-
-  colors
-}
-
-pub fn headline(tab: BrowserTab) -> Text { tab.texts(css(".prompt strong")).join("") }
-pub fn detail(tab: BrowserTab) -> Text { tab.texts(css(".prompt span")).join("") }
-pub fn lanterns(tab: BrowserTab) -> Int { tab.count(css(".lantern.lit")) }
-
 // Plays on from a first sky that's in moonlight, until the dawn.
 pub fn play_night(tab: BrowserTab, verdicts: Str) {
   for i, is_found in finds_in(verdicts) {
@@ -78,19 +67,13 @@ pub fn play_night(tab: BrowserTab, verdicts: Str) {
   }
 }
 
-pub fn chosen(tab: BrowserTab) -> List<Text> { tab.texts(css(`.looks [aria-pressed="true"]`)) }
-
-pub fn main_button(tab: BrowserTab) -> List<Text> { tab.texts(css(".primary")) }
-
 // Checks the length of a look whose sky has just been dealt.
 pub fn expect_look(tab: BrowserTab, length: Duration) {
   wait(length + 800ms)
-  expect headline(tab) == "Trace the bridge from bank to bank."
+  expect headline(tab) == tracing
   wait(1s)
-  expect headline(tab) == "The moon has gone."
+  expect headline(tab) == gone
 }
-
-pub fn progress(tab: BrowserTab) -> Text { tab.texts(css(".progress")).join("") }
 
 // Begins a vigil, and stops at the last of these verdicts. Returns what the bar said of each sky.
 pub fn play_vigil(tab: BrowserTab, verdicts: Str) -> List<Text> {
@@ -104,7 +87,7 @@ pub fn play_vigil(tab: BrowserTab, verdicts: Str) -> List<Text> {
 pub fn play_on(tab: BrowserTab, earlier: Str, verdicts: Str) -> List<Text> {
   var bars = List<Text>()
   for i, is_found in finds_in(verdicts) {
-    if i > 0 { go_on(tab) }
+    if i > 0 { move_on(tab) }
     wait(1500ms)
     bars.push(progress(tab))
     if is_found {
@@ -117,8 +100,8 @@ pub fn play_on(tab: BrowserTab, earlier: Str, verdicts: Str) -> List<Text> {
   bars
 }
 
-// Goes on from a verdict to the next sky, or to the dawn.
-pub fn go_on(tab: BrowserTab) {
+// Presses the main button under a verdict, such as "On to 30°" or "See the dawn".
+pub fn move_on(tab: BrowserTab) {
   wait(1s)
   tab.click(css(".prompt .primary"))
 }
