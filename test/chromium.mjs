@@ -11,8 +11,24 @@ import { inflateSync } from "node:zlib";
 
 const types = { ".html": "text/html", ".js": "text/javascript", ".css": "text/css" };
 
+// Runs the tests side by side, each in a tab that `prepare` has set up, and reports those that fail.
+// `setting` tells a report from that of the same test in another run.
+export function runTests(tests, { prepare, flags = [], setting = "" }) {
+  return Promise.all(tests.map(async (test) => {
+    try {
+      await withTab(flags, async (tab) => {
+        await prepare(tab);
+        await test(tab);
+      });
+    } catch (error) {
+      console.error(`${test.name} failed${setting && ` ${setting}`}:`, error.message);
+      process.exitCode = 1;
+    }
+  }));
+}
+
 // Gives `play` a tab in a browser of its own, and clears everything away afterward.
-export async function withTab(flags, play) {
+async function withTab(flags, play) {
   const server = createServer(serve).listen(0, "127.0.0.1");
   await once(server, "listening");
   const profile = mkdtempSync(join(tmpdir(), "magpie-"));
@@ -144,6 +160,13 @@ class Tab {
       const buttons = [...document.querySelectorAll("button")];
       buttons.find((button) => (button.ariaLabel ?? button.textContent) === name).click();
     }, label);
+  }
+
+  // Gives up on a sky that's just been dealt, and waits for the buttons under its verdict.
+  async giveUp() {
+    await this.pass(1750);
+    await this.click("I can’t find it");
+    await this.pass(1000);
   }
 
   async tapAt(x, y) {

@@ -1,7 +1,7 @@
 #!/usr/bin/env node
 // Plays in a light and a dark high-contrast theme, and measures what the window shows.
 import assert from "node:assert/strict";
-import { withTab } from "./chromium.mjs";
+import { runTests } from "./chromium.mjs";
 
 // Luminance and contrast are as WCAG defines them.
 function luminance(pixel) {
@@ -53,20 +53,14 @@ async function lanterns(tab) {
   return middles.map((middle) => (middle > 0.5 ? "alight" : middle < 0.1 ? "out" : "unclear"));
 }
 
-async function giveUp(tab) {
-  await tab.pass(1500);
-  await tab.click("I can’t find it");
-  await tab.pass(1000);
-}
-
 async function testNight(tab) {
   await tab.visit("/?night=7&look=3");
   await tab.click("Begin");
   await tab.pass(250);
   assert.deepEqual(await lanterns(tab), ["alight", "alight", "alight"]);
-  await giveUp(tab);
+  await tab.giveUp();
   await tab.click("Try another at 20°");
-  await giveUp(tab);
+  await tab.giveUp();
   assert.deepEqual(await lanterns(tab), ["alight", "out", "out"]);
   await assertStandsOut(tab, `[aria-label="Mute"] svg`);
   await tab.click("Mute");
@@ -89,7 +83,7 @@ async function testEveryScreen(tab) {
   await tab.resize(390, 1400);
   await tab.visit("/?vigil=7&look=3");
   await tab.click("Keep a vigil");
-  await giveUp(tab);
+  await tab.giveUp();
   await check(".progress > *", ".sound svg", ".prompt p > *", "button");
   await tab.run(() => {
     const vigil = { number: 7, finds: [true, ...Array(14).fill(false)] };
@@ -97,18 +91,15 @@ async function testEveryScreen(tab) {
   });
   await tab.visit("/");
   await tab.click("Go on with your vigil");
-  await giveUp(tab);
+  await tab.giveUp();
   await tab.click("See the dawn");
   await check("h1", "button", ".chart text", ".star", ".ring", "figcaption span");
 }
 
-await Promise.all(["light", "dark"].flatMap((scheme) => [testNight, testEveryScreen].map((test) =>
-  withTab([], async (tab) => {
+await Promise.all(["light", "dark"].map((scheme) => runTests([testNight, testEveryScreen], {
+  setting: `in a ${scheme} theme`,
+  async prepare(tab) {
     await tab.resize(900, 620);
     await tab.setMedia({ "forced-colors": "active", "prefers-color-scheme": scheme });
-    await test(tab);
-  }).catch((error) => {
-    console.error(`${test.name} failed in a ${scheme} theme:`, error.message);
-    process.exitCode = 1;
-  })
-)));
+  },
+})));

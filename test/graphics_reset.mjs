@@ -1,7 +1,7 @@
 #!/usr/bin/env node
 // Crashes the graphics process, as a driver would, and looks at what the window then shows.
 import assert from "node:assert/strict";
-import { until, withTab } from "./chromium.mjs";
+import { runTests, until } from "./chromium.mjs";
 
 // A canvas is only lost if it's on a GPU, so Chromium is given one that's drawn in software.
 const gpu = [
@@ -136,9 +136,7 @@ async function testBlankBackdrop(tab) {
   assertSame(await picture(tab), empty, "the dark after a look with no backdrop");
 }
 
-await Promise.all([testTwoSkies, testEveryScreen, testUnheardReset, testBlankBackdrop].map((test) =>
-  withTab(gpu, (tab) => tab.runOnEveryPage(watchCanvases).then(() => test(tab))).catch((error) => {
-    console.error(`${test.name} failed:`, error.message);
-    process.exitCode = 1;
-  })
-));
+await runTests([testTwoSkies, testEveryScreen, testUnheardReset, testBlankBackdrop], {
+  flags: gpu,
+  prepare: (tab) => tab.runOnEveryPage(watchCanvases),
+});

@@ -2,7 +2,7 @@
 // Shares a dawn's skies in a browser that won't copy, so that the link has to be shown.
 import assert from "node:assert/strict";
 import { setTimeout as sleep } from "node:timers/promises";
-import { until, withTab } from "./chromium.mjs";
+import { runTests, until } from "./chromium.mjs";
 
 function allowCopying(tab, isAllowed) {
   const setting = isAllowed ? "granted" : "denied";
@@ -30,9 +30,7 @@ async function playToDawn(tab, button) {
   await tab.click(button);
   const number = await tab.run(() => JSON.parse(localStorage["magpie-bridge.vigil"] ?? "{}").bookmark?.vigil.number);
   while ((await tab.texts(".dawn")).length === 0) {
-    await tab.pass(1750);
-    await tab.click("I can’t find it");
-    await tab.pass(1000);
+    await tab.giveUp();
     await tab.click((await tab.texts(".prompt .primary"))[0]);
   }
 
@@ -104,13 +102,9 @@ async function testEveryAnswer(tab) {
   }
 }
 
-await Promise.all([testLaterDawns, testDone, testEveryAnswer].map((test) =>
-  withTab([], async (tab) => {
+await runTests([testLaterDawns, testDone, testEveryAnswer], {
+  async prepare(tab) {
     await tab.resize(480, 400);
     await tab.visit("/?night=7&look=3");
-    await test(tab);
-  }).catch((error) => {
-    console.error(`${test.name} failed:`, error.message);
-    process.exitCode = 1;
-  })
-));
+  },
+});
