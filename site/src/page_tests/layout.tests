@@ -2,14 +2,14 @@
 import random
 import test_tabs { BrowserTab, css, wait }
 
-import ./geometry { Point }
-import ./helpers/player {
+import ../geometry { Point }
+import ../helpers/player {
   click_and_wait_for_moon, move_on, open_game, open_phone, open_remembering, trace_through,
 }
-import ./helpers/runs { night_sky_after, vigil_sky_after }
-import ./helpers/screen { canvas, detail, frame_of, headline, shows_whole }
-import ./helpers/stored { stored_vigil, vigil_key }
-import ./helpers/words { across, go_on, gone, holds }
+import ../helpers/runs { night_sky_after, vigil_sky_after }
+import ../helpers/screen { canvas, detail, frame_of, headline, shows_whole }
+import ../helpers/stored { stored_vigil, vigil_key }
+import ../helpers/words { across, go_on, gone, holds }
 
 with test_tabs
 

@@ -1,14 +1,14 @@
 import test_tabs { BrowserTab, TestColor, css, role, wait }
 
-import ./geometry { Point }
-import ./helpers/player {
+import ../geometry { Point }
+import ../helpers/player {
   click_and_wait_for_moon, drag_through, open_game, start_game, trace_through,
 }
-import ./helpers/runs { night_sky_after }
-import ./helpers/screen { canvas, colors_at, detail, frame_of, headline, lanterns }
-import ./helpers/words { gone, holds, tracing }
-import ./route
-import ./sky { Sky }
+import ../helpers/runs { night_sky_after }
+import ../helpers/screen { canvas, colors_at, detail, frame_of, headline, lanterns }
+import ../helpers/words { gone, holds, tracing }
+import ../route
+import ../sky { Sky }
 
 with test_tabs
 

@@ -1,8 +1,8 @@
 import test_tabs { BoundingBox, css }
 
-import ./helpers/player { move_on, open_phone, play_vigil }
-import ./helpers/runs { finds_in }
-import ./helpers/screen { shows_whole }
+import ../helpers/player { move_on, open_phone, play_vigil }
+import ../helpers/runs { finds_in }
+import ../helpers/screen { shows_whole }
 
 with test_tabs
 

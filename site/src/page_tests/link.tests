@@ -1,11 +1,11 @@
 import test_tabs { BrowserTab, css }
 
-import ./helpers/player {
+import ../helpers/player {
   click_and_wait_for_moon, expect_look, move_on, open_phone, play_night, play_vigil, trace_through,
 }
-import ./helpers/runs { night_sky_after, vigil_sky_after }
-import ./helpers/screen { chosen, headline, main_button, progress }
-import ./helpers/words { go_on, holds, was_here }
+import ../helpers/runs { night_sky_after, vigil_sky_after }
+import ../helpers/screen { chosen, headline, main_button, progress }
+import ../helpers/words { go_on, holds, was_here }
 
 with test_tabs
 

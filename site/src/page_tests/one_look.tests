@@ -2,13 +2,13 @@
 import random
 import test_tabs { BrowserTab, becomes_true, css, wait }
 
-import ./helpers/player {
+import ../helpers/player {
   expect_look, move_on, open_game, open_phone, open_remembering, play_on, trace_through,
 }
-import ./helpers/runs { vigil_sky_after }
-import ./helpers/screen { canvas, colors_at, detail, headline, offered, progress }
-import ./helpers/stored { kept_numbers, stored_vigil, vigil_key }
-import ./helpers/words { go_on, gone, holds, tracing }
+import ../helpers/runs { vigil_sky_after }
+import ../helpers/screen { canvas, colors_at, detail, headline, offered, progress }
+import ../helpers/stored { kept_numbers, stored_vigil, vigil_key }
+import ../helpers/words { go_on, gone, holds, tracing }
 
 with test_tabs
 

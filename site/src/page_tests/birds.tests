@@ -1,9 +1,11 @@
 // These read the canvas during the look, to see that only direction sets the bridge's birds apart.
 import test_tabs { BrowserTab, TestColor, open_blank_tab, wait }
 
+import ../flock { Bird }
 import ../geometry { Point }
 import ../helpers/runs { night_sky_after }
 import ../helpers/screen { canvas, frame_of }
+import ../sky { Sky }
 
 with test_tabs
 

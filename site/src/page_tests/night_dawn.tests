@@ -1,9 +1,9 @@
 import test_tabs { css, wait }
 
-import ./helpers/player { click_and_wait_for_moon, open_game, play_night, start_game }
-import ./helpers/runs { night_sky_after }
-import ./helpers/screen { chosen, detail, lanterns }
-import ./helpers/stored { bests_key, settings_key }
+import ../helpers/player { click_and_wait_for_moon, open_game, play_night, start_game }
+import ../helpers/runs { night_sky_after }
+import ../helpers/screen { chosen, detail, lanterns }
+import ../helpers/stored { bests_key, settings_key }
 
 with test_tabs
 

@@ -1,11 +1,11 @@
 import test_tabs { BrowserTab, css, wait }
 
-import ./geometry { Point }
-import ./helpers/player { click_and_wait_for_moon, open_game, start_game, trace_through }
-import ./helpers/runs { night_sky_after }
-import ./helpers/screen { headline, lanterns, shows_whole }
-import ./helpers/stored { settings_key }
-import ./helpers/words { across, tracing }
+import ../geometry { Point }
+import ../helpers/player { click_and_wait_for_moon, open_game, start_game, trace_through }
+import ../helpers/runs { night_sky_after }
+import ../helpers/screen { headline, lanterns, shows_whole }
+import ../helpers/stored { settings_key }
+import ../helpers/words { across, tracing }
 
 with test_tabs
 

@@ -2,11 +2,11 @@
 import test_tabs { BrowserTab, css, open_blank_tab, wait }
 import time
 
-import ./helpers/player {
+import ../helpers/player {
   click_and_wait_for_moon, move_on, open_game, open_phone, play_night, play_vigil,
 }
-import ./helpers/stored { bests_key, history_key, kept_numbers }
-import ./helpers/words { not_kept }
+import ../helpers/stored { bests_key, history_key, kept_numbers }
+import ../helpers/words { not_kept }
 
 with test_tabs
 

@@ -1,12 +1,12 @@
 import test_tabs { BrowserTab, TestColor, wait }
 
-import ./geometry { Point }
-import ./helpers/player { click_and_wait_for_moon, open_game, trace_through }
-import ./helpers/runs { night_sky_after }
-import ./helpers/screen { canvas, frame_of, headline, lanterns }
-import ./helpers/stored { settings_key }
-import ./helpers/words { gone, tracing }
-import ./route
+import ../geometry { Point }
+import ../helpers/player { click_and_wait_for_moon, open_game, trace_through }
+import ../helpers/runs { night_sky_after }
+import ../helpers/screen { canvas, frame_of, headline, lanterns }
+import ../helpers/stored { settings_key }
+import ../helpers/words { gone, tracing }
+import ../route
 
 with test_tabs
 

@@ -1,14 +1,14 @@
 // These interrupt a vigil, and go on with it from the title.
 import test_tabs { BrowserTab, css, wait }
 
-import ./helpers/player {
+import ../helpers/player {
   click_and_wait_for_moon, expect_look, move_on, open_phone, open_remembering, play_night, play_on,
   play_vigil, trace_through,
 }
-import ./helpers/runs { vigil_sky_after }
-import ./helpers/screen { chosen, headline, main_button, offered, progress, shows_whole }
-import ./helpers/stored { bests_key, history_key, kept_numbers, stored_vigil, vigil_key }
-import ./helpers/words { go_on, holds, not_kept, tracing }
+import ../helpers/runs { vigil_sky_after }
+import ../helpers/screen { chosen, headline, main_button, offered, progress, shows_whole }
+import ../helpers/stored { bests_key, history_key, kept_numbers, stored_vigil, vigil_key }
+import ../helpers/words { go_on, holds, not_kept, tracing }
 
 with test_tabs
 

@@ -1,12 +1,13 @@
 import random
 import test_tabs { BrowserTab, wait }
 
-import ./helpers/player {
+import ../geometry { Point }
+import ../helpers/player {
   click_and_wait_for_moon, drag_through, open_game, start_game, trace_through,
 }
-import ./helpers/runs { night_sky_after }
-import ./helpers/screen { canvas, colors_at, detail, frame_of, headline, lanterns }
-import ./helpers/words { across, holds, tracing, was_here }
+import ../helpers/runs { night_sky_after }
+import ../helpers/screen { canvas, colors_at, detail, frame_of, headline, lanterns }
+import ../helpers/words { across, holds, tracing, was_here }
 
 with test_tabs
 

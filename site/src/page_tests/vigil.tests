@@ -1,13 +1,13 @@
 // These play vigils, from the title to the dawn.
 import test_tabs { css, wait }
 
-import ./helpers/player {
+import ../helpers/player {
   click_and_wait_for_moon, move_on, open_game, open_phone, play_night, play_vigil, trace_through,
 }
-import ./helpers/runs { vigil_sky_after }
-import ./helpers/screen { colors_at, detail, headline, main_button, progress }
-import ./helpers/stored { bests_key, settings_key }
-import ./helpers/words { holds, tracing, was_here }
+import ../helpers/runs { vigil_sky_after }
+import ../helpers/screen { colors_at, detail, headline, main_button, progress }
+import ../helpers/stored { bests_key, settings_key }
+import ../helpers/words { holds, tracing, was_here }
 
 with test_tabs
 
