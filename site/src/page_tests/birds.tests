@@ -1,10 +1,11 @@
 // These read the canvas during the look, to see that only direction sets the bridge's birds apart.
-import test_tabs { BrowserTab, TestColor, open_blank_tab, wait }
+import test_tabs { TestColor, open_blank_tab, wait }
 
 import ../flock { Bird }
 import ../geometry { Point }
+import ../helpers/player { start_game }
 import ../helpers/runs { night_sky_after }
-import ../helpers/screen { canvas, frame_of }
+import ../helpers/screen { canvas, colors_at, frame_of }
 import ../sky { Sky }
 
 with test_tabs
@@ -158,4 +159,15 @@ test "a bird in a corner or on an edge stands out clearly from the river, whiche
   }
 
   expect unread == []
+}
+
+test "every bird is painted in its place, with its tail behind it" {
+  tab = start_game()
+  birds = night_sky_after("").birds
+  tails = birds.map(bird => bird.at.moved(-25.0, F64(bird.heading)))
+  beside = birds.map(bird => bird.at.moved(25.0, F64(bird.heading) + 70.0))
+  expect colors_at(tab, birds.map(bird => bird.at.moved(8.0, F64(bird.heading))))
+    .all(color => color.g < 110)
+  expect colors_at(tab, tails).all(color => color.g < 110)
+  expect colors_at(tab, beside).all(color => color.g > 140)
 }

@@ -1,12 +1,12 @@
 // These interrupt a vigil, and go on with it from the title.
-import test_tabs { BrowserTab, css, wait }
+import test_tabs { css, wait }
 
 import ../helpers/player {
   click_and_wait_for_moon, expect_look, move_on, open_phone, open_remembering, play_night, play_on,
   play_vigil, trace_through,
 }
 import ../helpers/runs { vigil_sky_after }
-import ../helpers/screen { chosen, headline, main_button, offered, progress, shows_whole }
+import ../helpers/screen { chosen, headline, main_button, offered, progress }
 import ../helpers/stored { bests_key, history_key, kept_numbers, stored_vigil, vigil_key }
 import ../helpers/words { go_on, holds, not_kept, tracing }
 
@@ -253,21 +253,4 @@ test "a vigil that can't be saved says so, covers no button, and is saved whole 
   expect progress(tab) == "35° 3 of 16"
   tab.reload()
   expect offered(tab) == "3 of 16 played"
-}
-
-test "the title still fits a small phone, either way up" {
-  (width, height) = each((320, 568), (800, 360))
-  tab = open_remembering("M".repeat(15), link: each("/", "/?night=7"))
-  tab.resize(width, height)
-  parts = [
-    "h1", "#stage", ".go-on button", "#played", ".looks", ".looks + .buttons", "#about-vigil",
-  ]
-  expect shows_whole(tab, parts.join(", "), width, height)
-  boxes = parts.map(part => tab.bounding_box(css(part)))
-  expect boxes[1].height >= 120.0 and not tab.overflows_horizontally(css("html"))
-  for i, box in boxes {
-    for other in boxes[..i] {
-      expect other.y + other.height <= box.y or other.x + other.width <= box.x
-    }
-  }
 }

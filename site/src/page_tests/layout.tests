@@ -1,4 +1,5 @@
-// In any window that's at least 320 by 280, the buttons under the sky show whole.
+// Where the buttons are. They show whole in any window that's at least 320 by 280, and keep their
+// places while the player traces.
 import random
 import test_tabs { BrowserTab, css, wait }
 
@@ -7,7 +8,7 @@ import ../helpers/player {
   click_and_wait_for_moon, move_on, open_game, open_phone, open_remembering, trace_through,
 }
 import ../helpers/runs { night_sky_after, vigil_sky_after }
-import ../helpers/screen { canvas, detail, frame_of, headline, shows_whole }
+import ../helpers/screen { canvas, detail, frame_of, headline, lanterns, shows_whole }
 import ../helpers/stored { stored_vigil, vigil_key }
 import ../helpers/words { across, go_on, gone, holds }
 
@@ -105,4 +106,62 @@ test "in every size of window, a sky that's had its look, and its find, show the
   wait(1s)
   expect headline(tab) == holds
   expect_to_fit_everywhere(tab)
+}
+
+test "on every screen, the buttons show whole, though the dawn may scroll down to them" {
+  set_time_limit(120s)
+  (width, height) = each((320, 568), (360, 640), (568, 320), (660, 375))
+  buttons = "button, .looks"
+  tab = open_game(width, height)
+  expect shows_whole(tab, buttons, width, height)
+  click_and_wait_for_moon(tab, "Begin")
+  for _ in 0..3 {
+    expect shows_whole(tab, buttons, width, height)
+    tab.click("I can’t find it")
+    wait(1200ms)
+    expect shows_whole(tab, buttons, width, height)
+    click_and_wait_for_moon(
+      tab,
+      if lanterns(tab) > 0 { "Try another at 20°" } else { "See the dawn" },
+    )
+  }
+
+  expect shows_whole(tab, buttons, width, none) and not tab.overflows_horizontally(css(".dawn"))
+}
+
+test "the title still fits a small phone, either way up" {
+  (width, height) = each((320, 568), (800, 360))
+  tab = open_remembering("M".repeat(15), link: each("/", "/?night=7"))
+  tab.resize(width, height)
+  parts = [
+    "h1", "#stage", ".go-on button", "#played", ".looks", ".looks + .buttons", "#about-vigil",
+  ]
+  expect shows_whole(tab, parts.join(", "), width, height)
+  boxes = parts.map(part => tab.bounding_box(css(part)))
+  expect boxes[1].height >= 120.0 and not tab.overflows_horizontally(css("html"))
+  for i, box in boxes {
+    for other in boxes[..i] {
+      expect other.y + other.height <= box.y or other.x + other.width <= box.x
+    }
+  }
+}
+
+test "on a phone, a second tap on Start over doesn't give up" {
+  tab = open_game(390, 800)
+  click_and_wait_for_moon(tab, "Begin")
+  trace_through(tab, night_sky_after("").path()[..4])
+  place = tab.bounding_box("Start over")
+  tab.click("Start over")
+  expect tab.bounding_box("Start over") == place and tab.is_disabled("Start over")
+}
+
+test "saying that the thread reaches across moves neither the sky nor the buttons" {
+  (width, height) = each((320, 568), (660, 375))
+  tab = open_game(width, height)
+  click_and_wait_for_moon(tab, "Begin")
+  trace_through(tab, [Point { x: 0, y: 400 }])
+  places = tab.bounding_boxes(css("#stage, button"))
+  trace_through(tab, [Point { x: 1400, y: 400 }])
+  expect headline(tab) == across
+  expect tab.bounding_boxes(css("#stage, button")) == places
 }

@@ -1,11 +1,13 @@
-import test_tabs { BrowserTab, css }
+// Links to a night, a vigil or a look.
+import test_tabs { BrowserTab }
 
 import ../helpers/player {
-  click_and_wait_for_moon, expect_look, move_on, open_phone, play_night, play_vigil, trace_through,
+  click_and_wait_for_moon, expect_look, move_on, open_game, open_phone, play_night, play_vigil,
+  trace_through,
 }
 import ../helpers/runs { night_sky_after, vigil_sky_after }
 import ../helpers/screen { chosen, headline, main_button, progress }
-import ../helpers/words { go_on, holds, was_here }
+import ../helpers/words { go_on, holds, tracing, was_here }
 
 with test_tabs
 
@@ -94,4 +96,11 @@ test "a vigil's number isn't a night's, and isn't used after that night's dawn" 
   click_and_wait_for_moon(tab, "Keep a vigil")
   trace_through(tab, vigil_sky_after("").path())
   expect headline(tab) == was_here and tab.address() == "/"
+}
+
+test "a link with a night that can't be read still gives a game" {
+  tab = open_game()
+  tab.visit(each("/?night=magpie", "/?night=-1", "/?night=99999999999999999999"))
+  click_and_wait_for_moon(tab, "Begin")
+  expect headline(tab) == tracing
 }

@@ -1,3 +1,4 @@
+// A night's dawn, and the bests that it shows.
 import test_tabs { css, wait }
 
 import ../helpers/player { click_and_wait_for_moon, open_game, play_night, start_game }

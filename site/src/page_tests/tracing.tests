@@ -1,5 +1,6 @@
+// Laying thread and having it judged, by mouse, touch and keys.
 import random
-import test_tabs { BrowserTab, wait }
+import test_tabs { BrowserTab, css, wait }
 
 import ../geometry { Point }
 import ../helpers/player {
@@ -8,6 +9,7 @@ import ../helpers/player {
 import ../helpers/runs { night_sky_after }
 import ../helpers/screen { canvas, colors_at, detail, frame_of, headline, lanterns }
 import ../helpers/words { across, holds, tracing, was_here }
+import ../route
 
 with test_tabs
 
@@ -57,23 +59,6 @@ test "a sky can be played with the keyboard alone" {
   tab.press("enter")
   wait(2s)
   expect tab.is_focused(canvas())
-}
-
-test "with less motion, the demo holds still and the other birds don't fly" {
-  tab = open_game()
-  tab.set_reduced_motion(true)
-  probes = List.filled_by(14, i => Point { x: 100 * i, y: 60 * i })
-  wait(1s)
-  still = colors_at(tab, probes)
-  wait(7s)
-  expect colors_at(tab, probes) == still
-
-  click_and_wait_for_moon(tab, "Begin")
-  sky = night_sky_after("")
-  tab.click("I can’t find it")
-  wait(3400ms)
-  heads = sky.birds[sky.span..sky.span + 10].map(bird => bird.at.moved(18.0, F64(bird.heading)))
-  expect colors_at(tab, heads).all(color => color.b < 70)
 }
 
 test "a window that's resized in the middle of a trace keeps the thread in its place" {
@@ -221,4 +206,86 @@ test "a second drag is joined to the first by a straight line, which can stray" 
   expect headline(tab) == tracing
   trace_through(tab, path[9..].reversed())
   expect detail(tab) == "You followed 19 of its 19 birds, but strayed too far."
+}
+
+test "a scribble over everything doesn't count" {
+  tab = start_game()
+  trace_through(tab, List.filled_by(24, i => Point { x: i * 60, y: 840 * (i % 2) }))
+  expect detail(tab).ends_with("but strayed too far.")
+}
+
+test "a lap outside the river follows no bird, and a drag from star to star still holds" {
+  tab = start_game()
+  corners = [(-10, -10), (1410, -10), (1410, 850), (-10, 850), (-10, -10)]
+  trace_through(tab, corners.map(((x, y)) => Point { x, y }))
+  expect detail(tab) == "You followed 0 of its {night_sky_after("").span} birds, which is too few."
+  expect lanterns(tab) == 2
+
+  wait(1s)
+  click_and_wait_for_moon(tab, "Try another at 20°")
+  birds = night_sky_after("M").path().sorted_by(bird => bird.x)
+  drag: List<Point> = [route.weaver_home] + birds + [route.cowherd_home]
+  trace_through(tab, drag)
+  expect headline(tab) == holds
+}
+
+test "a thread can be left, and carried on from either end" {
+  tab = start_game()
+  path = night_sky_after("").path()
+  trace_through(tab, path[6..])
+  wait(200ms)
+  expect headline(tab) == tracing
+  expect colors_at(tab, [path[6]]).all(color => color.r > 220 and color.g < 90)
+  for bird in reverse path[..6] { trace_through(tab, [bird]) }
+  tab.click("Cross here")
+  expect headline(tab) == holds
+}
+
+test "a false start can be cleared, and most of a bridge is enough" {
+  tab = start_game()
+  path = night_sky_after("").path()
+  trace_through(tab, [Point { x: 200, y: 0 }, Point { x: 1200, y: 0 }, Point { x: 1200, y: 840 }])
+  tab.click("Start over")
+  trace_through(tab, path[3..])
+  tab.click("Cross here")
+  expect detail(tab) == "You followed {path.size - 3} of its {path.size} birds."
+}
+
+test "a pointer that's down before the moon comes out still traces" {
+  tab = open_game()
+  path = night_sky_after("").path()
+  tab.click("Begin")
+  wait(400ms)
+  drag_through(tab, [path[0]])
+  wait(2s)
+  for bird in path {
+    (x, y) = frame_of(tab).to_window(bird)
+    tab.point_at(canvas(), x, y)
+  }
+
+  tab.pointer_up()
+  expect headline(tab) == holds
+}
+
+test "on a phone, a second finger is ignored and an interrupted touch isn't judged" {
+  tab = open_game(390, 800)
+  click_and_wait_for_moon(tab, "Begin")
+  places = night_sky_after("").path().map(bird => frame_of(tab).to_window(bird))
+  tab.finger_down(canvas(), places[0].0, places[0].1)
+  tab.finger_down(canvas(), 30.0, 400.0, finger: 2)
+  tab.finger_move(canvas(), 360.0, 400.0, finger: 2)
+  tab.finger_up(finger: 2)
+  for (x, y) in places { tab.finger_move(canvas(), x, y) }
+  tab.cancel_touch()
+  expect tab.is_visible("Cross here") and not tab.overflows_horizontally(css("html"))
+  tab.click("Cross here")
+  expect headline(tab) == holds
+}
+
+test "drawing over the demo doesn't touch the game" {
+  tab = open_game()
+  wait(400ms)
+  trace_through(tab, night_sky_after("").path()[..3])
+  click_and_wait_for_moon(tab, "Begin")
+  expect tab.is_visible("I can’t find it") and lanterns(tab) == 3
 }

@@ -1,4 +1,4 @@
-// These play vigils, from the title to the dawn.
+// A vigil, from the title to the dawn.
 import test_tabs { css, wait }
 
 import ../helpers/player {

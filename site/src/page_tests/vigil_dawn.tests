@@ -1,3 +1,4 @@
+// The chart at a vigil's dawn.
 import test_tabs { BoundingBox, css }
 
 import ../helpers/player { move_on, open_phone, play_vigil }
